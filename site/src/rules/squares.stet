@@ -1,0 +1,35 @@
+// The board's squares, and which of them are neighbors.
+
+pub const board_width = 5
+pub const square_count = board_width * board_width
+
+// Squares are numbered along each row, starting at the top left.
+pub type Square = Int where 0 <= it < square_count
+
+pub type Side = above | right | below | left
+
+pub const all_squares: List<Square> = List.filled_by(square_count, number => Square(number))
+
+pub fn column(square: Square) -> Int { square % board_width }
+pub fn row(square: Square) -> Int { square / board_width }
+
+// Returns none at the edge of the board.
+pub fn neighbor(square: Square, side: Side) -> Square? {
+  match side {
+    :above if row(square) > 0 => square - board_width
+    :below if row(square) < board_width - 1 => square + board_width
+    :left if column(square) > 0 => square - 1
+    :right if column(square) < board_width - 1 => square + 1
+    else => none
+  }
+}
+
+pub const column_letters = ["A", "B", "C", "D", "E"]
+
+// Squares are named as a spreadsheet's cells are, from A1 to E5.
+pub fn square_name(square: Square) -> Text { "{column_letters[column(square)]}{row(square) + 1}" }
+
+// This is for names that are written in the source, so a wrong one is a bug.
+pub fn square_named(name: Str) -> Square {
+  all_squares.first_where(square => square_name(square) == name) else panic("no such square")
+}
