@@ -1,0 +1,23 @@
+// The things that can lie on a square.
+import ./statements { Statement }
+
+pub type Player = blue | gold
+
+pub fn Player.other(self) -> Player {
+  if self == :blue { :gold } else { :blue }
+}
+
+pub data Card { front: Statement, back: Statement }
+
+pub data Laid { owner: Player, card: Card, is_flipped: Bool = false }
+
+pub fn Laid.showing(self) -> Statement {
+  if @is_flipped { @card.back } else { @card.front }
+}
+
+pub fn Laid.underside(self) -> Statement {
+  if @is_flipped { @card.front } else { @card.back }
+}
+
+// A stone is a fixed fact, which needs no reason.
+pub type Cell = empty | stone(is_true: Bool) | card(Laid)
