@@ -1,0 +1,128 @@
+// Whose turn it is, and what they may do. A turn is one flip, if the player wants it, and then one
+// card laid.
+import json { Json }
+import ./board { Board }
+import ./cards { Card, Laid, Player }
+import ./squares { Square, all_squares }
+
+pub const flips_each = 2
+
+pub type Flips = Int where 0 <= it <= flips_each
+
+pub data Seat { hand: List<Card> = [], pile: List<Card> = [], flips_left: Flips = flips_each }
+
+// A slot is a position in the hand.
+pub type Move = lay(slot: Size, square: Square) | flip(square: Square)
+Move is Json
+
+pub fn Move.square(self) -> Square {
+  match self {
+    :lay(_, square) | :flip(square) => square
+  }
+}
+
+pub type Game {
+  pub readonly board: Board,
+  pub readonly player: Player,
+  // Whether the player has already flipped a card in this turn.
+  pub readonly has_flipped: Bool = false,
+  blue: Seat,
+  gold: Seat,
+}
+
+pub fn Game.new(take board: Board, take blue: Seat, take gold: Seat, opener: Player) -> Game {
+  Game { board, player: opener, blue, gold }
+}
+
+pub fn Game.seat(self, player: Player) -> read Seat {
+  if player == :blue { @blue } else { @gold }
+}
+
+pub fn Game.empty_count(self) -> Size { @board.cells.count(cell => cell is :empty) }
+
+pub fn Game.is_over(self) -> Bool { @seat(@player).hand.is_empty() or @empty_count() == 0 }
+
+// Returns none while the scores are level.
+pub fn Game.leader(self) -> Player? {
+  claim every player: Player {
+    (result == player) == (@board.score(player) > @board.score(player.other()))
+  }
+
+  lead = @board.lead(:blue)
+  if lead == 0 { return none }
+  if lead > 0 { Player.blue } else { Player.gold }
+}
+
+pub fn Game.allows(self, move: Move) -> Bool {
+  if @is_over() { return false }
+  seat = @seat(@player)
+  match move {
+    :lay(slot, square) => slot < seat.hand.size and @board.is_empty_at(square)
+    :flip(square) => seat.flips_left > 0 and not @has_flipped and @board.is_flippable(square)
+  }
+}
+
+pub fn Game.lays(self) -> List<Move> {
+  claim every move: Move { result.has(move) == (move is :lay(_, _) and @allows(move)) }
+
+  var moves = List<Move>()
+  for slot in 0..@seat(@player).hand.size {
+    invariant every move: Move { moves.has(move) == (move is :lay(used, _) and used < slot) }
+
+    moves.append(all_squares.map(square => Move.lay(slot, square)))
+  }
+
+  moves.filter(move => @allows(move))
+}
+
+pub fn Game.flips(self) -> List<Move> {
+  claim every move: Move { result.has(move) == (move is :flip(_) and @allows(move)) }
+
+  all_squares.map(square => Move.flip(square)).filter(move => @allows(move))
+}
+
+pub fn Game.board_after(self, move: Move) -> Board {
+  require @allows(move)
+
+  match move {
+    :lay(slot, square) =>
+      @board.with_card(square, Laid { owner: @player, card: @seat(@player).hand[slot] })
+    :flip(square) => @board.with_flip(square)
+  }
+}
+
+pub fn Game.after(self, move: Move) -> Game {
+  require @allows(move)
+  claim result.board == @board_after(move)
+
+  // Each flip is paid for by whoever makes it, and nobody ever gets one back.
+  claim result.seat(@player).flips_left == @seat(@player).flips_left - Int(move is :flip(_))
+  claim result.seat(@player.other()) == @seat(@player.other())
+
+  // No move changes a stone, takes a card away or gives it to the other player.
+  claim every square: Square {
+    match @board.cells[square] {
+      :empty => square == move.square() or result.board.is_empty_at(square)
+      :stone(_) => result.board.cells[square] == @board.cells[square]
+      :card(laid) => result.board.is_owned_by(square, laid.owner)
+    }
+  }
+
+  var next = Game { ..self, board: @board_after(move), has_flipped: move is :flip(_) }
+  edit seat = if @player == :blue { next.blue } else { next.gold }
+  match move {
+    :flip(_) => seat.flips_left -= 1
+    :lay(slot, _) => seat.replace_card(slot)
+  }
+
+  // Someone who has no cards gets no turns, which is how a puzzle is played alone.
+  if move is :lay(_, _) and not @seat(@player.other()).hand.is_empty() {
+    next.player = @player.other()
+  }
+
+  next
+}
+
+fn Seat.replace_card(edit self, slot: Size) {
+  if @pile.pop() is some(drawn) { @hand[slot] = drawn } else { _ = @hand.remove(slot) }
+}
