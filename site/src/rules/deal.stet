@@ -2,12 +2,11 @@
 import random { Rng }
 import ./board { Board }
 import ./cards { Card, Player }
-import ./game { Game, Seat }
+import ./game { Game, Seat, hand_size }
 import ./sketch { sketch_cards }
 import ./squares { Side, Square, all_squares, neighbor, square_count }
 import ./truth { Cells }
 
-const hand_size = 4
 const stones = [true, false, true]
 
 // Most cards say the opposite on the back, so a flip sends a cascade down a chain. The last card of

@@ -6,10 +6,12 @@ import ./cards { Card, Laid, Player }
 import ./squares { Square, all_squares }
 
 pub const flips_each = 2
+pub const hand_size = 4
 
 pub type Flips = Int where 0 <= it <= flips_each
 
 pub data Seat { hand: List<Card> = [], pile: List<Card> = [], flips_left: Flips = flips_each }
+  where hand.size <= hand_size
 
 // A slot is a position in the hand.
 pub type Move = lay(slot: Size, square: Square) | flip(square: Square)
@@ -81,6 +83,12 @@ pub fn Game.flips(self) -> List<Move> {
   all_squares.map(square => Move.flip(square)).filter(move => @allows(move))
 }
 
+pub fn Game.moves(self) -> List<Move> {
+  claim every move: Move { result.has(move) == @allows(move) }
+
+  @flips() + @lays()
+}
+
 pub fn Game.board_after(self, move: Move) -> Board {
   require @allows(move)
 
@@ -93,6 +101,7 @@ pub fn Game.board_after(self, move: Move) -> Board {
 
 pub fn Game.after(self, move: Move) -> Game {
   require @allows(move)
+  claim never panics
   claim result.board == @board_after(move)
 
   // Each flip is paid for by whoever makes it, and nobody ever gets one back.
@@ -124,5 +133,7 @@ pub fn Game.after(self, move: Move) -> Game {
 }
 
 fn Seat.replace_card(edit self, slot: Size) {
+  proved require slot < @hand.size
+
   if @pile.pop() is some(drawn) { @hand[slot] = drawn } else { _ = @hand.remove(slot) }
 }

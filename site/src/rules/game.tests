@@ -53,7 +53,7 @@ test "any game fills the board, with eleven cards and at most two flips each" (
   for choice in choices {
     if game.is_over() { break }
     expect game.seat(game.player).hand.size == 4
-    moves = game.flips() + game.lays()
+    moves = game.moves()
     move = moves[choice % moves.size]
     if move is :flip(_) { flippers.push(game.player) } else { layers.push(game.player) }
     game = game.after(move)

@@ -1,0 +1,59 @@
+// What it means for a move to be good. The opponent's search is proved against this, which never
+// runs. A board is judged by `Board.lead`, which counts true cards, and by nothing else.
+import ./cards { Player }
+import ./game { Game, Move }
+
+// Once `move` is made, `player` can be sure of leading by `lead` when `turns` turns have ended.
+pub spec fn is_sure_of(game: Game, move: Move, player: Player, lead: Int, turns: Int) -> Bool {
+  require game.allows(move)
+  decreases (max(turns, 0), Int(not game.has_flipped))
+
+  next = game.after(move)
+  turns_left = turns - Int(move is :lay(_, _))
+  if turns_left <= 0 or next.is_over() { return next.board.lead(player) >= lead }
+  if next.player == player {
+    any reply: Move {
+      next.allows(reply) and is_sure_of(next, reply, player, lead, turns_left)
+    }
+  } else {
+    every reply: Move {
+      if next.allows(reply) { is_sure_of(next, reply, player, lead, turns_left) }
+    }
+  }
+}
+
+// Whoever makes this move can't be sure of any lead above `cap`.
+pub spec fn is_capped(game: Game, move: Move, cap: Int, turns: Int) -> Bool {
+  require game.allows(move)
+
+  every lead: Int {
+    if lead > cap { not is_sure_of(game, move, game.player, lead, turns) }
+  }
+}
+
+pub proof fn less_is_easier(
+  game: Game,
+  move: Move,
+  player: Player,
+  less: Int,
+  more: Int,
+  turns: Int,
+) {
+  require less <= more, game.allows(move)
+  claim if is_sure_of(game, move, player, more, turns) {
+    is_sure_of(game, move, player, less, turns)
+  }
+
+  decreases (max(turns, 0), Int(not game.has_flipped))
+
+  next = game.after(move)
+  turns_left = turns - Int(move is :lay(_, _))
+  if turns_left <= 0 or next.is_over() { return }
+  prove every reply: Move {
+    if next.allows(reply) and is_sure_of(next, reply, player, more, turns_left) {
+      is_sure_of(next, reply, player, less, turns_left)
+    }
+  } by {
+    less_is_easier(next, reply, player, less, more, turns_left)
+  }
+}
