@@ -1,7 +1,9 @@
 // The things that can lie on a square.
+import json { Json }
 import ./statements { Statement }
 
 pub type Player = blue | gold
+Player is Json
 
 pub fn Player.other(self) -> Player {
   if self == :blue { :gold } else { :blue }

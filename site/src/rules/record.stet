@@ -1,0 +1,74 @@
+// A game, kept as how it began and the moves since. That's all that has to be saved, and the rest
+// is worked out again from it.
+import json { Json }
+import ./cards { Player }
+import ./cascades { Change, changes }
+import ./deal { deal }
+import ./game { Game, Move }
+import ./opponent { Level }
+import ./statements { Verdict }
+
+// The page plays Gold at the level of `rival`. If there's none, two people share the screen.
+pub type Setup = duel(seed: u32, opener: Player, rival: Level?)
+Setup is Json
+
+fn Setup.start(self) -> Game {
+  match self {
+    :duel(seed, opener, _) => deal(seed, opener)
+  }
+}
+
+pub fn Setup.rival(self) -> Level? {
+  match self {
+    :duel(_, _, rival) => rival
+  }
+}
+
+pub fn Setup.is_person(self, player: Player) -> Bool { player == :blue or @rival() is none }
+
+pub data Record { setup: Setup, moves: List<Move> = [] } where replay(setup, moves) is not none
+Record is Json
+
+// Returns none if a move is against the rules.
+fn replay(setup: Setup, moves: [Move]) -> Game? {
+  var game = setup.start()
+  for move in moves {
+    if not game.allows(move) { return none }
+    game = game.after(move)
+  }
+
+  game
+}
+
+pub fn Record.game(self) -> Game {
+  replay(@setup, @moves) else panic("a Record's moves are legal")
+}
+
+pub fn Record.after(self, move: Move) -> Record { Record { setup: @setup, moves: @moves + [move] } }
+
+// `verdict` is what the card that was laid or flipped came out as.
+pub data Event {
+  key number: Int,
+  player: Player,
+  move: Move,
+  verdict: Verdict,
+  changes: List<Change>,
+}
+
+pub fn Record.events(self) -> List<Event> {
+  var game = @setup.start(), events = List<Event>()
+  for number, move in @moves {
+    next = game.after(move)
+    events.push(Event {
+      number,
+      player: game.player,
+      move,
+      verdict: next.board.verdict(move.square()),
+      changes: changes(game.board, next.board, move.square()),
+    })
+
+    game = next
+  }
+
+  events
+}
