@@ -20,6 +20,10 @@ body { background: radial-gradient(ellipse at 50% 0, #17233a, var(--night) 70%) 
 .blue { --owner: #8ec9ff }
 .gold { --owner: #f7c566 }
 
+[data-verdict="true"] { --verdict: var(--true) }
+[data-verdict="false"] { --verdict: var(--false) }
+[data-verdict="undecided"] { --verdict: var(--undecided) }
+
 @media (prefers-reduced-motion: reduce) {
   *, ::before, ::after { animation: none !important; transition: none !important }
 }

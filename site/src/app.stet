@@ -1,14 +1,16 @@
-import ./rules/sketch { sketch_board }
+import ./state/selection
 import ./views/board_view { BoardView }
-
-const sample = sketch_board("""
-  T    b+<  g-<  b-<  .
-  g+i  .    b+V  .    .
-  b+>  g+<  T    g!H  F
-  .    .    .    .    b-^
-  .    .    .    .    .
-  """)
+import ./views/seat_view { SeatView }
 
 view Page() {
-  <main class="dark flow narrow"><BoardView board={sample}/></main>
+  <div class="dark page" on.keydown.escape={selection.clear()}>
+    <header class="masthead">
+      <h1>"Cards That Call " <em>"Liar"</em></h1>
+    </header>
+    <main class="tabletop">
+      <SeatView player={:gold}/>
+      <SeatView player={:blue}/>
+      <div class="middle"><BoardView/></div>
+    </main>
+  </div>
 }

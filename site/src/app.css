@@ -1,0 +1,25 @@
+.page {
+  --board: clamp(400px, min(100dvh - 172px, 100vw - 650px), 820px);
+  --seat: clamp(228px, var(--board) * .41, 320px);
+  width: fit-content;
+  margin: 0 auto;
+  padding: 0 16px 8px;
+  background: none;
+}
+
+.masthead { display: flex; flex-wrap: wrap; align-items: center; gap: 4px 24px; padding: 12px 0 }
+h1 { margin: 0; font: 600 1.7rem/1.2 var(--font-heading) }
+h1 em { display: inline-block; color: var(--false); rotate: -4deg }
+
+.tabletop {
+  display: grid;
+  grid-template: "gold middle notes" auto "blue middle notes" 1fr / var(--seat) var(--board) 310px;
+  gap: 10px 18px;
+}
+
+.middle { grid-area: middle }
+
+@media (max-width: 1020px) {
+  .page { width: auto; max-width: 620px; padding-inline: 8px }
+  .tabletop { grid-template: "middle" "blue" "notes" "gold" / minmax(0, 1fr) }
+}

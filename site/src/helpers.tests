@@ -1,0 +1,17 @@
+// Steps that the page's tests share.
+import test_tabs { BrowserTab, css }
+import ./rules/squares { square_named }
+
+// A square, or what matches `part` inside it.
+pub fn square(name: Str, part: Str = "") -> Text { css("#square-{square_named(name)} {part}") }
+
+// A card in the hand of whoever can play, counting from 1.
+pub fn hand_card(number: Int) -> Text { css(".slot:enabled:nth-child({number})") }
+
+pub fn lay(tab: BrowserTab, number: Int, name: Str) {
+  tab.click(hand_card(number))
+  tab.click(square(name))
+}
+
+// Blue's score and then Gold's.
+pub fn scores(tab: BrowserTab) -> Text { tab.texts(css(".score")).reversed().join("-") }

@@ -1,0 +1,35 @@
+// The game that's on the table. It's saved after every move, and is the same in every tab.
+import json { Json }
+import storage
+import ../rules/game { Move }
+import ../rules/opponent { Level }
+import ../rules/record { Record }
+import ./selection
+
+// Everyone's first game is the same deal, which has a gentle opening.
+const first_duel = Record { setup: :duel(5, :blue, Level.skeptic) }
+
+data Save { duel: Record = first_duel }
+Save is Json
+
+live save = storage.slot("cards-that-call-liar", Save {}, on.outside_change: selection.clear())
+
+pub live record = @save.value.duel
+pub live setup = @record.setup
+pub live game = @record.game()
+pub live events = @record.events()
+pub live is_persons_turn = not @game.is_over() and @setup.is_person(@game.player)
+
+pub fn can_play(move: Move) -> Bool { @is_persons_turn and @game.allows(move) }
+
+pub fn play(move: Move) {
+  if not can_play(move) { return }
+  selection.clear()
+  advance(move)
+}
+
+// The move is dropped if another tab has got there first.
+fn advance(move: Move) {
+  seen = @record
+  @save.change(it => if it.duel == seen { it.duel = seen.after(move) })
+}

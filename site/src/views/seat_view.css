@@ -1,0 +1,35 @@
+.seat {
+  padding: 12px 16px 14px;
+  border: 1px solid #ffffff14;
+  border-radius: 16px;
+  background: var(--panel);
+  transition: border-color .3s, box-shadow .3s;
+}
+
+.seat.gold { grid-area: gold; align-self: start }
+.seat.blue { grid-area: blue; align-self: end }
+.active { border-color: var(--owner); box-shadow: 0 0 24px -8px var(--owner) }
+
+header { display: flex; align-items: center; justify-content: space-between; gap: 8px }
+h2 { margin: 0; color: var(--owner); font: 600 1.25rem/1.2 var(--font-heading) }
+p { margin: 0 }
+.tally { color: var(--muted-foreground); font-size: .75rem }
+.points { display: flex; align-items: baseline; gap: 4px }
+.score { color: var(--owner); font: 700 2.3rem/1 var(--font-sans); animation: swell .5s }
+
+@keyframes swell { from { scale: 1.7 } }
+
+.hand { display: grid; grid-template-columns: repeat(2, minmax(0, 1fr)); gap: 12px 18px; margin-top: 14px }
+.slot { display: block; align-self: start; padding: 0; border-radius: 10px; background: none; transition: translate .15s, filter .15s }
+.slot:disabled { opacity: .62 }
+.slot:enabled:hover { translate: 0 -3px }
+.slot:enabled[aria-pressed="true"] { translate: 0 -6px }
+.slot[aria-pressed="true"] .drawn { rotate: -3deg; box-shadow: 0 0 0 3px white, 0 0 22px 4px var(--owner) }
+.drawn { display: block; border-radius: 10%; transition: rotate .15s, box-shadow .15s; animation: draw .4s ease-out }
+
+@keyframes draw { from { opacity: 0; translate: 0 16px } }
+
+@media (max-width: 1020px) {
+  .seat { padding: 8px 14px 10px }
+  .hand { grid-template-columns: repeat(4, minmax(0, 1fr)); gap: 16px; margin-top: 10px }
+}

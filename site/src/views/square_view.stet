@@ -1,0 +1,84 @@
+// One square of the board, with whatever is on it.
+import ../rules/board { Board }
+import ../rules/cards { Laid }
+import ../rules/squares { Square, square_name }
+import ../state/selection
+import ../state/session
+import ../words/game_words { player_name }
+import ../words/statement_words { sentence }
+import ./pieces { Face, Stone }
+
+// How long a cascade takes to pass from one card to the next.
+const cascade_step_ms = 260
+
+pub view SquareView(square: Square) {
+  board = session.game.board
+
+  <button
+    class="plain square"
+    id="square-{square}"
+    aria-label="{square_name(square)}: {describe(board, square)}"
+    on.click={selection.press(square)}
+    on.pointerenter={selection.consider(selection.lay_on(square))}
+    on.pointerleave={selection.consider(none)}
+    on.focus={selection.consider(selection.lay_on(square))}
+    on.blur={selection.consider(none)}
+  >
+    <span class="name">{square_name(square)}</span>
+    match board.cells[square] {
+      :empty => <Vacancy square={square}/>
+      :stone(is_true) => <Stone is_true={is_true}/>
+      :card(laid) => <LaidCard square={square} laid={laid}/>
+    }
+  </button>
+}
+
+// While a card is held, each empty square shows the verdict that it would get there.
+view Vacancy(square: Square) {
+  game = session.game
+  move = selection.lay_on(square)
+  verdict = move.map(lay => game.board_after(lay).verdict(square))
+
+  <span class="vacancy" data-forecast={verdict?.word}>
+    if move is some(:lay(slot, _)) and selection.preview == move {
+      <span class="phantom">
+        <Face
+          statement={game.seat(game.player).hand[slot].front}
+          owner={game.player}
+          verdict={verdict}
+        />
+      </span>
+    } else if verdict is some(forecast) {
+      if forecast == :undecided { "?" } else { {forecast.word} }
+    }
+  </span>
+}
+
+view LaidCard(square: Square, laid: Laid) {
+  cascade = session.events.last()?.changes else []
+  place = cascade.find_where(change => change.square == square) else 0
+
+  <span class="laid" style.--wait="{place * cascade_step_ms}ms">
+    <Face
+      statement={laid.showing()}
+      owner={laid.owner}
+      verdict={session.game.board.verdict(square)}
+    />
+    if selection.foreseen.first_where(change => change.square == square) is some(change) {
+      <span class="omen" data-verdict={change.to.word}>"→ {change.to.word}"</span>
+    }
+  </span>
+}
+
+fn describe(board: Board, square: Square) -> Text {
+  match board.cells[square] {
+    :empty if selection.lay_on(square) is some(move) =>
+      "empty, and your card would be {session.game.board_after(move).verdict(square).word} here"
+    :empty => "empty"
+    :stone(_) => "a fixed fact, {board.verdict(square).word}"
+    :card(laid) => {
+      owner = player_name(session.setup, laid.owner)
+      "{owner} said “{sentence(laid.showing())}”, which is {board.verdict(square).word}"
+    }
+  }
+}
