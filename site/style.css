@@ -24,6 +24,21 @@ body { background: radial-gradient(ellipse at 50% 0, #17233a, var(--night) 70%) 
 [data-verdict="false"] { --verdict: var(--false) }
 [data-verdict="undecided"] { --verdict: var(--undecided) }
 
+/* A note is one of the panels beside the board. */
+.note {
+  display: grid;
+  gap: 8px;
+  padding: 14px 16px;
+  border: 1px solid #ffffff14;
+  border-radius: 16px;
+  background: var(--panel);
+  font-size: .875rem;
+  line-height: 1.4;
+}
+
+.note h2 { margin: 0; font: 600 1.2rem/1.2 var(--font-heading) }
+.note p { margin: 0; color: var(--undecided) }
+
 @media (prefers-reduced-motion: reduce) {
   *, ::before, ::after { animation: none !important; transition: none !important }
 }

@@ -18,8 +18,10 @@ h1 em { display: inline-block; color: var(--false); rotate: -4deg }
 }
 
 .middle { grid-area: middle }
+.notes { grid-area: notes; display: flex; flex-direction: column; gap: 10px; max-height: calc(var(--board) + 92px); overflow-y: auto }
 
 @media (max-width: 1020px) {
   .page { width: auto; max-width: 620px; padding-inline: 8px }
   .tabletop { grid-template: "middle" "blue" "notes" "gold" / minmax(0, 1fr) }
+  .notes { max-height: none }
 }

@@ -1,5 +1,7 @@
 import ./state/selection
 import ./views/board_view { BoardView }
+import ./views/headline { Headline }
+import ./views/history { History }
 import ./views/seat_view { SeatView }
 
 view Page() {
@@ -10,7 +12,8 @@ view Page() {
     <main class="tabletop">
       <SeatView player={:gold}/>
       <SeatView player={:blue}/>
-      <div class="middle"><BoardView/></div>
+      <div class="middle"><Headline/><BoardView/></div>
+      <div class="notes"><History/></div>
     </main>
   </div>
 }

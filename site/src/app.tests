@@ -1,6 +1,6 @@
 // The first deal has true stones on D2 and D4, and a false one on B4. Blue opens, and holds "above
 // is true", "above is false", "right is false" and "below is true".
-import test_tabs { css, open_tab }
+import test_tabs { css, open_tab, wait }
 import ./helpers { hand_card, lay, scores, square }
 
 with test_tabs
@@ -49,4 +49,42 @@ test "the game outlasts a reload" {
   lay(tab, 1, "D3")
   tab.reload()
   expect scores(tab) == "1-0"
+}
+
+test "the page answers once, even if it's reloaded while it thinks" {
+  tab = open_tab("/")
+  lay(tab, 1, "D3")
+  expect tab.texts(css(".headline strong")) == ["The Skeptic's turn."]
+  tab.reload()
+  wait(1m)
+  expect tab.texts(css(".headline strong")) == ["Your turn."]
+  expect scores(tab) == "1-1"
+  expect tab.texts(css(".history li"))[1..] == ["You laid D3: true."]
+}
+
+test "two tabs that both think about a move make it only once" {
+  (first, second) = (open_tab("/"), open_tab("/"))
+  second.click(hand_card(1))
+  lay(first, 1, "D3")
+  wait(1m)
+  expect first.count(css(".laid")) == 2
+  expect second.texts(css(".history li")) == first.texts(css(".history li"))
+
+  // The card that the second tab was holding has gone, so it mustn't now hold another.
+  expect second.attribute(hand_card(1), "aria-pressed") == "false"
+}
+
+test "a whole game ends with a result that matches the true cards on the board" {
+  tab = open_tab("/")
+  for _ in 0..11 {
+    tab.click(hand_card(1))
+    scoring = tab.texts(css(".square:has([data-forecast=true]) .name"))
+    tab.click(square((scoring + tab.texts(css(".square:has(.vacancy) .name")))[0]))
+    wait(20s)
+  }
+
+  blue = tab.count(css(".board .blue[data-verdict=true]"))
+  gold = tab.count(css(".board .gold[data-verdict=true]"))
+  expect tab.count(css(".laid")) == 22 and scores(tab) == "{blue}-{gold}"
+  expect tab.texts(css(".headline strong")) == ["The Skeptic wins, {gold} to {blue}."]
 }

@@ -2,12 +2,16 @@
 import json { Json }
 import storage
 import ../rules/game { Move }
-import ../rules/opponent { Level }
+import ../rules/opponent { Level, choose }
 import ../rules/record { Record }
 import ./selection
 
 // Everyone's first game is the same deal, which has a gentle opening.
 const first_duel = Record { setup: :duel(5, :blue, Level.skeptic) }
+
+// The page takes its time, so that each move can be followed, and a cascade can finish.
+const pause = 1s
+pub const cascade_step = 260ms
 
 data Save { duel: Record = first_duel }
 Save is Json
@@ -18,6 +22,7 @@ pub live record = @save.value.duel
 pub live setup = @record.setup
 pub live game = @record.game()
 pub live events = @record.events()
+pub live last_cascade = @events.last()?.changes else []
 pub live is_persons_turn = not @game.is_over() and @setup.is_person(@game.player)
 
 pub fn can_play(move: Move) -> Bool { @is_persons_turn and @game.allows(move) }
@@ -32,4 +37,15 @@ pub fn play(move: Move) {
 fn advance(move: Move) {
   seen = @record
   @save.change(it => if it.duel == seen { it.duel = seen.after(move) })
+}
+
+task play_for_the_page {
+  run while not @is_persons_turn and not @game.is_over()
+  restart on @record
+
+  level = @setup.rival() else return
+  await sleep(pause + cascade_step * @last_cascade.size)
+
+  // It always answers the same moves in the same way, so two tabs can't disagree.
+  advance(choose(@game, level, @record.moves.sum(move => move.square())).move)
 }

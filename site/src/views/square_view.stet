@@ -8,9 +8,6 @@ import ../words/game_words { player_name }
 import ../words/statement_words { sentence }
 import ./pieces { Face, Stone }
 
-// How long a cascade takes to pass from one card to the next.
-const cascade_step_ms = 260
-
 pub view SquareView(square: Square) {
   board = session.game.board
 
@@ -55,10 +52,9 @@ view Vacancy(square: Square) {
 }
 
 view LaidCard(square: Square, laid: Laid) {
-  cascade = session.events.last()?.changes else []
-  place = cascade.find_where(change => change.square == square) else 0
+  place = session.last_cascade.find_where(change => change.square == square) else 0
 
-  <span class="laid" style.--wait="{place * cascade_step_ms}ms">
+  <span class="laid" style.--wait="{place * session.cascade_step.ms()}ms">
     <Face
       statement={laid.showing()}
       owner={laid.owner}

@@ -1,0 +1,26 @@
+// The line above the board, which says what to do now.
+import ../state/selection
+import ../state/session
+import ../words/game_words { result_sentence, turn_heading }
+
+pub view Headline() {
+  game = session.game
+  player = if game.is_over() { game.leader() } else { game.player }
+
+  <div class="headline {player?.name else "drawn"}" class.over={game.is_over()}>
+    <p role="status">
+      if game.is_over() {
+        <strong>{result_sentence(session.setup, game)}</strong>
+      } else {
+        <strong>{turn_heading(session.setup, game.player)}</strong>
+        " {advice()}"
+      }
+    </p>
+  </div>
+}
+
+fn advice() -> Str {
+  if not session.is_persons_turn { return "It's searching for a cascade." }
+  if selection.held_slot is not none { return "Lay it on a square. Green ones score." }
+  "Pick a card from your hand."
+}
