@@ -14,7 +14,7 @@
   --undecided: #b9c2d3;
 }
 
-body { background: radial-gradient(ellipse at 50% 0, #17233a, var(--night) 70%) fixed }
+body { min-height: 100dvh; background: radial-gradient(ellipse at 50% 0, #17233a, var(--night) 70%) fixed }
 
 /* Whatever belongs to a player takes its color from `--owner`. */
 .blue { --owner: #8ec9ff }

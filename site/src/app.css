@@ -1,5 +1,5 @@
 .page {
-  --board: clamp(400px, min(100dvh - 172px, 100vw - 650px), 820px);
+  --board: clamp(400px, min(100dvh - 128px, 100vw - 650px), 820px);
   --seat: clamp(228px, var(--board) * .41, 320px);
   width: fit-content;
   margin: 0 auto;
@@ -18,7 +18,7 @@ h1 em { display: inline-block; color: var(--false); rotate: -4deg }
 }
 
 .middle { grid-area: middle }
-.notes { grid-area: notes; display: flex; flex-direction: column; gap: 10px; max-height: calc(var(--board) + 92px); overflow-y: auto }
+.notes { grid-area: notes; display: flex; flex-direction: column; gap: 10px; max-height: calc(var(--board) + 48px); overflow-y: auto }
 
 @media (max-width: 1020px) {
   .page { width: auto; max-width: 620px; padding-inline: 8px }

@@ -2,6 +2,7 @@ import ./state/selection
 import ./views/board_view { BoardView }
 import ./views/headline { Headline }
 import ./views/history { History }
+import ./views/inspector { Inspector }
 import ./views/seat_view { SeatView }
 
 view Page() {
@@ -12,8 +13,13 @@ view Page() {
     <main class="tabletop">
       <SeatView player={:gold}/>
       <SeatView player={:blue}/>
-      <div class="middle"><Headline/><BoardView/></div>
-      <div class="notes"><History/></div>
+      <div class="middle">
+        <Headline/>
+        <BoardView/>
+      </div>
+      <div class="notes">
+        if selection.inspected is some(square) { <Inspector square={square}/> } else { <History/> }
+      </div>
     </main>
   </div>
 }

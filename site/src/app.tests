@@ -88,3 +88,24 @@ test "a whole game ends with a result that matches the true cards on the board" 
   expect tab.count(css(".laid")) == 22 and scores(tab) == "{blue}-{gold}"
   expect tab.texts(css(".headline strong")) == ["The Skeptic wins, {gold} to {blue}."]
 }
+
+test "clicking a verdict lists its chain of reasons, and draws it on the board" {
+  tab = open_tab("/")
+  lay(tab, 2, "B5")
+  tab.click(square("B5"))
+  expect tab.texts(css(".inspector h2")) == ["Why B5 is true"]
+  expect tab.texts(css(".inspector .says")) == ["“The card above is false.”", "A fixed fact."]
+  expect tab.texts(css(".because")) == ["B4 is false, so it's true.", "It's simply false."]
+  expect tab.texts(css(".square:not(.faded) .name")) == ["B4", "B5"]
+  expect tab.attribute(css(".trail path"), "d") == "M100 344 l0 12"
+
+  tab.click(square("B5"))
+  expect tab.count(css(".inspector, .trail, .faded")) == 0
+}
+
+test "an undecided card says what it's waiting for" {
+  tab = open_tab("/")
+  lay(tab, 1, "A2")
+  tab.click(square("A2"))
+  expect tab.texts(css(".summary")) == ["Nothing grounds it. Its reasons run out at A1."]
+}

@@ -1,10 +1,15 @@
 // What the person has picked up or is pointing at. None of it is saved.
 import ../rules/cascades { changes }
 import ../rules/game { Move }
+import ../rules/reasons { chain }
 import ../rules/squares { Square }
 import ./session
 
 pub var held_slot: Size? = none
+
+// The square whose reasons are showing.
+pub var inspected: Square? = none
+pub live links = if @inspected is some(square) { chain(session.game.board, square) } else { [] }
 
 // The move that the pointer or the keyboard is resting on.
 var considered: Move? = none
@@ -37,10 +42,23 @@ pub fn lay_on(square: Square) -> Move? {
 }
 
 pub fn press(square: Square) {
-  if lay_on(square) is some(move) { session.play(move) }
+  if not session.game.board.is_empty_at(square) {
+    inspect(square)
+  } else if lay_on(square) is some(move) {
+    session.play(move)
+  } else {
+    @inspected = none
+  }
+}
+
+pub fn inspect(square: Square) {
+  was_inspected = @inspected == square
+  clear()
+  if not was_inspected { @inspected = square }
 }
 
 pub fn clear() {
   @held_slot = none
+  @inspected = none
   @considered = none
 }

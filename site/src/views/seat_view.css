@@ -21,7 +21,7 @@ p { margin: 0 }
 
 .hand { display: grid; grid-template-columns: repeat(2, minmax(0, 1fr)); gap: 12px 18px; margin-top: 14px }
 .slot { display: block; align-self: start; padding: 0; border-radius: 10px; background: none; transition: translate .15s, filter .15s }
-.slot:disabled { opacity: .62 }
+.slot:disabled { --paper: #202838; --ink: var(--owner); opacity: .85; cursor: default }
 .slot:enabled:hover { translate: 0 -3px }
 .slot:enabled[aria-pressed="true"] { translate: 0 -6px }
 .slot[aria-pressed="true"] .drawn { rotate: -3deg; box-shadow: 0 0 0 3px white, 0 0 22px 4px var(--owner) }

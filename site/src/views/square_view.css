@@ -6,7 +6,10 @@
   border-radius: 14%;
   background: none;
   outline-offset: -3px;
+  transition: opacity .2s;
 }
+
+.faded:not(:hover, :focus-visible, :has(.omen)) { opacity: .35 }
 
 .name {
   position: absolute;

@@ -13,6 +13,9 @@ pub view SquareView(square: Square) {
 
   <button
     class="plain square"
+    class.faded={
+      selection.inspected is not none and selection.links.all(link => link.square != square)
+    }
     id="square-{square}"
     aria-label="{square_name(square)}: {describe(board, square)}"
     on.click={selection.press(square)}
