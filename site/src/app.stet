@@ -1,5 +1,6 @@
 import ./state/selection
 import ./views/board_view { BoardView }
+import ./views/flip_offer { FlipOffer }
 import ./views/headline { Headline }
 import ./views/history { History }
 import ./views/inspector { Inspector }
@@ -18,7 +19,12 @@ view Page() {
         <BoardView/>
       </div>
       <div class="notes">
-        if selection.inspected is some(square) { <Inspector square={square}/> } else { <History/> }
+        if selection.inspected is some(square) {
+          <Inspector square={square}/>
+          <FlipOffer square={square}/>
+        } else {
+          <History/>
+        }
       </div>
     </main>
   </div>

@@ -1,7 +1,7 @@
 // The first deal has true stones on D2 and D4, and a false one on B4. Blue opens, and holds "above
 // is true", "above is false", "right is false" and "below is true".
-import test_tabs { css, open_tab, wait }
-import ./helpers { hand_card, lay, scores, square }
+import test_tabs { BrowserTab, css, open_tab, wait }
+import ./helpers { flip, hand_card, lay, scores, square }
 
 with test_tabs
 
@@ -108,4 +108,48 @@ test "an undecided card says what it's waiting for" {
   lay(tab, 1, "A2")
   tab.click(square("A2"))
   expect tab.texts(css(".summary")) == ["Nothing grounds it. Its reasons run out at A1."]
+}
+
+// Blue's A4 rests on the false stone, A5 rests on A4, and Gold has answered elsewhere.
+fn open_with_a_chain() -> BrowserTab {
+  tab = open_tab("/")
+  lay(tab, 3, "A4")
+  wait(5s)
+  lay(tab, 1, "A5")
+  wait(5s)
+  tab
+}
+
+test "a flip does just what its preview said" {
+  tab = open_with_a_chain()
+  tab.click(square("A4"))
+  expect tab.texts(css(".underside q")) == ["The card on my right is true"]
+  expect tab.texts(css(".outcome")) == ["A4 and A5 would turn false."]
+  expect tab.texts(css(".swing li")) == ["You 2 → 0", "The Skeptic 2 → 2"]
+  tab.hover("Flip A4")
+  expect tab.texts(css(".square:has(.omen[data-verdict=false]) .name")) == ["A4", "A5"]
+
+  tab.click("Flip A4")
+  expect scores(tab) == "0-2" and tab.count(css(".omen")) == 0
+  expect tab.texts(square("A4", ".sentence")) == ["The card on my right is true"]
+  expect tab.texts(css(".history li"))[0] == "You flipped A4: false. A5 turned false."
+  expect tab.texts(css(".flips")) == ["2 flips left", "1 flip left"]
+}
+
+fn obstacle_at(tab: BrowserTab, name: Str) -> List<Text> {
+  tab.press("escape")
+  tab.click(square(name))
+  tab.texts(css(".obstacle, .flip-offer button"))
+}
+
+test "a flip that isn't allowed has a reason in place of its button" {
+  tab = open_with_a_chain()
+  flip(tab, "A4")
+  expect obstacle_at(tab, "A4") == ["A card can't be flipped twice."]
+  expect obstacle_at(tab, "A5") == ["You can only flip once in a turn."]
+  lay(tab, 1, "A1")
+  expect obstacle_at(tab, "A1") == ["You can only flip on your own turn."]
+  wait(10s)
+  flip(tab, "A5")
+  expect obstacle_at(tab, "A1") == ["You have no flips left."]
 }

@@ -13,5 +13,10 @@ pub fn lay(tab: BrowserTab, number: Int, name: Str) {
   tab.click(square(name))
 }
 
+pub fn flip(tab: BrowserTab, name: Str) {
+  tab.click(square(name))
+  tab.click("Flip {name}")
+}
+
 // Blue's score and then Gold's.
 pub fn scores(tab: BrowserTab) -> Text { tab.texts(css(".score")).reversed().join("-") }

@@ -117,7 +117,7 @@ pub fn Game.after(self, move: Move) -> Game {
     }
   }
 
-  var next = Game { ..self, board: @board_after(move), has_flipped: move is :flip(_) }
+  var next = Game { ..copy self, board: @board_after(move), has_flipped: move is :flip(_) }
   edit seat = if @player == :blue { next.blue } else { next.gold }
   match move {
     :flip(_) => seat.flips_left -= 1

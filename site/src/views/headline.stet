@@ -22,5 +22,7 @@ pub view Headline() {
 fn advice() -> Str {
   if not session.is_persons_turn { return "It's searching for a cascade." }
   if selection.held_slot is not none { return "Lay it on a square. Green ones score." }
-  "Pick a card from your hand."
+  if session.game.has_flipped { return "Now pick a card to lay." }
+  if session.game.flips().is_empty() { return "Pick a card from your hand." }
+  "Pick a card to lay, or first flip one on the board."
 }

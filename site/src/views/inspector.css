@@ -32,3 +32,6 @@ b {
 
 .note p.says { color: var(--paper); font: 1rem/1.2 var(--font-heading) }
 .because { font-size: .8rem }
+
+/* A long chain scrolls, so that the offer to flip stays in sight below it. */
+.inspector { min-height: 0; overflow-y: auto }

@@ -10,12 +10,15 @@
 .seat.blue { grid-area: blue; align-self: end }
 .active { border-color: var(--owner); box-shadow: 0 0 24px -8px var(--owner) }
 
-header { display: flex; align-items: center; justify-content: space-between; gap: 8px }
+header { display: grid; grid-template-columns: 1fr auto; align-items: center; gap: 4px 8px }
 h2 { margin: 0; color: var(--owner); font: 600 1.25rem/1.2 var(--font-heading) }
 p { margin: 0 }
 .tally { color: var(--muted-foreground); font-size: .75rem }
 .points { display: flex; align-items: baseline; gap: 4px }
 .score { color: var(--owner); font: 700 2.3rem/1 var(--font-sans); animation: swell .5s }
+
+.flips { display: flex; align-items: center; gap: 5px; min-height: 18px; color: var(--muted-foreground); font-size: .75rem }
+.token { display: grid; place-items: center; width: 18px; height: 18px; border-radius: 50%; background: var(--owner); color: var(--ink); font-size: 10px }
 
 @keyframes swell { from { scale: 1.7 } }
 
@@ -26,6 +29,7 @@ p { margin: 0 }
 .slot:enabled[aria-pressed="true"] { translate: 0 -6px }
 .slot[aria-pressed="true"] .drawn { rotate: -3deg; box-shadow: 0 0 0 3px white, 0 0 22px 4px var(--owner) }
 .drawn { display: block; border-radius: 10%; transition: rotate .15s, box-shadow .15s; animation: draw .4s ease-out }
+.back { display: block; margin: 9px -8px 0; color: var(--muted-foreground); font-size: .7rem; line-height: 1.1; text-align: center }
 
 @keyframes draw { from { opacity: 0; translate: 0 16px } }
 

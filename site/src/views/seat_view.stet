@@ -1,13 +1,15 @@
 // A player's score and hand. Both hands are open.
+import icons { Icon }
 import ../rules/cards { Player }
 import ../state/selection
 import ../state/session
 import ../words/game_words { player_name }
-import ../words/statement_words { sentence }
+import ../words/statement_words { gist, sentence }
 import ./pieces { Face }
 
 pub view SeatView(player: Player) {
   game = session.game
+  flips_left = game.seat(player).flips_left
   name = player_name(session.setup, player)
 
   <section
@@ -25,6 +27,10 @@ pub view SeatView(player: Player) {
       <p class="points">
         <b class="score" key={game.board.score(player)}>"{game.board.score(player)}"</b>
         <small>"true"</small>
+      </p>
+      <p class="flips">
+        for _ in 0..flips_left { <span class="token"><Icon name={icons.refresh_cw}/></span> }
+        "{flips_left.with_noun("flip", "flips")} left"
       </p>
     </header>
     if not game.is_over() and not game.seat(player).hand.is_empty() { <Hand player={player}/> }
@@ -47,6 +53,7 @@ view Hand(player: Player) {
         <span class="drawn" key={sentence(card.front)}>
           <Face statement={card.front} owner={player}/>
         </span>
+        <small class="back">"back: {gist(card.back)}"</small>
       </button>
     }
   </div>

@@ -60,3 +60,44 @@
   font: 700 clamp(9px, 1.7vmin, 13px)/1.3 var(--font-sans);
   white-space: nowrap;
 }
+
+.latest { background: white; color: var(--night) }
+
+.flipped { animation: turn-over .55s ease-out }
+
+@keyframes turn-over { from { transform: perspective(400px) rotateY(110deg) scale(1.3) } }
+
+.lock {
+  position: absolute;
+  right: -7%;
+  bottom: -7%;
+  display: grid;
+  place-items: center;
+  width: 23%;
+  aspect-ratio: 1;
+  border: 1px solid #ffffff70;
+  border-radius: 50%;
+  background: var(--night);
+  font-size: clamp(7px, 1.4vmin, 12px);
+}
+
+.shout {
+  position: absolute;
+  z-index: 3;
+  top: -20%;
+  right: -6%;
+  padding: 2px 10px;
+  border-radius: 12px 12px 12px 2px;
+  background: #d9323a;
+  box-shadow: 0 4px 12px #000a;
+  color: white;
+  font: italic 700 clamp(13px, 2.8vmin, 24px)/1.2 var(--font-heading);
+  opacity: 0;
+  rotate: 6deg;
+  animation: shout 1.8s var(--wait);
+}
+
+@keyframes shout {
+  from { scale: .3 }
+  10%, 75% { opacity: 1; scale: 1 }
+}

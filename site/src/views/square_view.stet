@@ -1,4 +1,5 @@
 // One square of the board, with whatever is on it.
+import icons { Icon }
 import ../rules/board { Board }
 import ../rules/cards { Laid }
 import ../rules/squares { Square, square_name }
@@ -24,7 +25,9 @@ pub view SquareView(square: Square) {
     on.focus={selection.consider(selection.lay_on(square))}
     on.blur={selection.consider(none)}
   >
-    <span class="name">{square_name(square)}</span>
+    <span class="name" class.latest={session.record.moves.last()?.square() == square}>
+      {square_name(square)}
+    </span>
     match board.cells[square] {
       :empty => <Vacancy square={square}/>
       :stone(is_true) => <Stone is_true={is_true}/>
@@ -55,14 +58,19 @@ view Vacancy(square: Square) {
 }
 
 view LaidCard(square: Square, laid: Laid) {
-  place = session.last_cascade.find_where(change => change.square == square) else 0
+  cascade = session.last_cascade
+  place = cascade.find_where(change => change.square == square)
+  is_exposed = place is some(at) and cascade[at].from == :truthful and cascade[at].to == :lying
+  wait = session.cascade_step * (place else 0)
 
-  <span class="laid" style.--wait="{place * session.cascade_step.ms()}ms">
+  <span class="laid" class.flipped={laid.is_flipped} style.--wait="{wait.ms()}ms">
     <Face
       statement={laid.showing()}
       owner={laid.owner}
       verdict={session.game.board.verdict(square)}
     />
+    if laid.is_flipped { <span class="lock"><Icon name={icons.lock}/></span> }
+    if is_exposed { <span class="shout">"Liar!"</span> }
     if selection.foreseen.first_where(change => change.square == square) is some(change) {
       <span class="omen" data-verdict={change.to.word}>"→ {change.to.word}"</span>
     }
