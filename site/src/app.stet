@@ -5,6 +5,7 @@ import ./views/headline { Headline }
 import ./views/history { History }
 import ./views/inspector { Inspector }
 import ./views/seat_view { SeatView }
+import ./views/weak_spots { WeakSpots }
 
 view Page() {
   <div class="dark page" on.keydown.escape={selection.clear()}>
@@ -23,6 +24,7 @@ view Page() {
           <Inspector square={square}/>
           <FlipOffer square={square}/>
         } else {
+          <WeakSpots/>
           <History/>
         }
       </div>

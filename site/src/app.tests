@@ -153,3 +153,12 @@ test "a flip that isn't allowed has a reason in place of its button" {
   flip(tab, "A5")
   expect obstacle_at(tab, "A1") == ["You have no flips left."]
 }
+
+test "weak spots are listed worst first, and each leads to its card" {
+  tab = open_with_a_chain()
+  expect tab.texts(css(".threat b")) == ["−2", "−1"]
+  expect tab.texts(css(".threat span"))
+    == ["Flipping A4 would discredit A4 and A5.", "Flipping A5 would discredit A5."]
+  tab.click(css(".threat:first-of-type"))
+  expect tab.texts(css(".outcome")) == ["A4 and A5 would turn false."]
+}

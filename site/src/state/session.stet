@@ -1,6 +1,7 @@
 // The game that's on the table. It's saved after every move, and is the same in every tab.
 import json { Json }
 import storage
+import ../rules/cards { Player }
 import ../rules/game { Move }
 import ../rules/opponent { Level, choose }
 import ../rules/record { Record }
@@ -24,6 +25,9 @@ pub live game = @record.game()
 pub live events = @record.events()
 pub live last_cascade = @events.last()?.changes else []
 pub live is_persons_turn = not @game.is_over() and @setup.is_person(@game.player)
+
+// The player that the page is speaking to. They can pick up their next card while it thinks.
+pub live person = if @is_persons_turn { @game.player } else { Player.blue }
 
 pub fn can_play(move: Move) -> Bool { @is_persons_turn and @game.allows(move) }
 

@@ -48,6 +48,9 @@
 }
 
 .gist { display: none; font-size: 21cqw; line-height: 1 }
+.miniature { box-shadow: inset 0 0 0 1px var(--owner) }
+.miniature .sentence { display: none }
+.miniature .gist { display: block }
 
 .stamp {
   margin-top: 6cqw;

@@ -20,10 +20,15 @@ table mark_of(statement: Statement) -> Mark {
 }
 
 // A card that isn't on the board has no verdict.
-pub view Face(statement: Statement, owner: Player, verdict: Verdict? = none) {
+pub view Face(
+  statement: Statement,
+  owner: Player,
+  verdict: Verdict? = none,
+  is_small: Bool = false,
+) {
   (first, second) = statement.sides()
 
-  <span class="face {owner.name}" data-verdict={verdict?.word}>
+  <span class="face {owner.name}" class.miniature={is_small} data-verdict={verdict?.word}>
     <span class="sentence">{sentence(statement)}</span>
     <span class="gist">{gist(statement)}</span>
     if verdict is some(shown) { <span class="stamp" key={shown.name}>{shown.word}</span> }

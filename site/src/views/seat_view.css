@@ -7,7 +7,7 @@
 }
 
 .seat.gold { grid-area: gold; align-self: start }
-.seat.blue { grid-area: blue; align-self: end }
+.seat.blue { grid-area: blue; align-self: start }
 .active { border-color: var(--owner); box-shadow: 0 0 24px -8px var(--owner) }
 
 header { display: grid; grid-template-columns: 1fr auto; align-items: center; gap: 4px 8px }
@@ -22,7 +22,8 @@ p { margin: 0 }
 
 @keyframes swell { from { scale: 1.7 } }
 
-.hand { display: grid; grid-template-columns: repeat(2, minmax(0, 1fr)); gap: 12px 18px; margin-top: 14px }
+.hand { display: grid; grid-template-columns: repeat(4, minmax(0, 1fr)); gap: 7px; margin: 12px -4px 0 }
+.own { grid-template-columns: repeat(2, minmax(0, 1fr)); gap: 14px 18px; margin: 16px 0 0 }
 .slot { display: block; align-self: start; padding: 0; border-radius: 10px; background: none; transition: translate .15s, filter .15s }
 .slot:disabled { --paper: #202838; --ink: var(--owner); opacity: .85; cursor: default }
 .slot:enabled:hover { translate: 0 -3px }

@@ -37,23 +37,23 @@ pub view SeatView(player: Player) {
   </section>
 }
 
+// The other player's hand is drawn small.
 view Hand(player: Player) {
-  // Someone who's playing the page can pick up their next card while it thinks.
-  holder = if session.is_persons_turn { session.game.player } else { Player.blue }
+  is_own = player == session.person
 
-  <div class="hand">
+  <div class="hand" class.own={is_own}>
     for slot, card in session.game.seat(player).hand key slot {
       <button
         class="plain slot"
         aria-label="{sentence(card.front)}. On the back: {sentence(card.back)}."
-        aria-pressed={player == holder and selection.held_slot == slot}
-        disabled={player != holder}
+        aria-pressed={is_own and selection.held_slot == slot}
+        disabled={not is_own}
         on.click={selection.pick_up(slot)}
       >
         <span class="drawn" key={sentence(card.front)}>
-          <Face statement={card.front} owner={player}/>
+          <Face statement={card.front} owner={player} is_small={not is_own}/>
         </span>
-        <small class="back">"back: {gist(card.back)}"</small>
+        if is_own { <small class="back">"back: {gist(card.back)}"</small> }
       </button>
     }
   </div>
