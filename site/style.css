@@ -24,6 +24,8 @@ body { min-height: 100dvh; background: radial-gradient(ellipse at 50% 0, #17233a
 [data-verdict="false"] { --verdict: var(--false) }
 [data-verdict="undecided"] { --verdict: var(--undecided) }
 
+dialog { border: 1px solid #ffffff20; border-radius: 18px; background: var(--panel) }
+
 /* A note is one of the panels beside the board. */
 .note {
   display: grid;

@@ -162,3 +162,57 @@ test "weak spots are listed worst first, and each leads to its card" {
   tab.click(css(".threat:first-of-type"))
   expect tab.texts(css(".outcome")) == ["A4 and A5 would turn false."]
 }
+
+test "Undo takes back a flip, and then a card together with the page's answer" {
+  tab = open_with_a_chain()
+  flip(tab, "A4")
+  tab.click("Undo")
+  expect scores(tab) == "2-2" and tab.texts(css(".blue .flips")) == ["2 flips left"]
+  tab.click(square("A5"))
+  tab.click("Undo")
+  expect scores(tab) == "1-1" and tab.count(css(".inspector")) == 0
+}
+
+test "the page doesn't answer a move that was undone, or one from the last game" {
+  tab = open_tab("/")
+  lay(tab, 1, "D3")
+  if each(true, false) {
+    tab.click("Undo")
+  } else {
+    tab.click("New game")
+    tab.click("Deal")
+  }
+
+  wait(1m)
+  expect tab.count(css(".laid")) == 0 and tab.is_disabled("Undo")
+}
+
+test "canceling a new game keeps the old one" {
+  tab = open_with_a_chain()
+  tab.click("New game")
+  tab.click(css(".rival b", text: "The Gossip"))
+  tab.click("Cancel")
+  expect scores(tab) == "2-2" and tab.texts(css(".seat h2")) == ["The Skeptic", "You"]
+}
+
+test "the chosen opponent can go first, and its opening can't be undone" {
+  tab = open_tab("/")
+  tab.click("New game")
+  tab.click(css(".rival b", text: "The Inquisitor"))
+  tab.click("Let them go first")
+  tab.click("Deal")
+  wait(5s)
+  expect tab.texts(css(".history b")) == ["The Inquisitor"] and tab.is_disabled("Undo")
+}
+
+test "two friends take turns, and the page stays out of it" {
+  tab = open_tab("/")
+  tab.click("New game")
+  tab.click(css(".rival b", text: "A friend"))
+  tab.click("Deal")
+  lay(tab, 1, "A1")
+  wait(1m)
+  expect tab.texts(css(".headline strong")) == ["Gold's turn."]
+  lay(tab, 1, "E5")
+  expect tab.texts(css(".history b")) == ["Gold", "Blue"]
+}

@@ -72,3 +72,9 @@ pub fn Record.events(self) -> List<Event> {
 
   events
 }
+
+// Takes back a person's last move, and all that the page has done since.
+pub fn Record.taken_back(self) -> Record? {
+  last = try @events().find_last_where(event => @setup.is_person(event.player))
+  Record { setup: @setup, moves: @moves[..last] }
+}

@@ -24,6 +24,7 @@ pub live setup = @record.setup
 pub live game = @record.game()
 pub live events = @record.events()
 pub live last_cascade = @events.last()?.changes else []
+pub live can_undo = @record.taken_back() is not none
 pub live is_persons_turn = not @game.is_over() and @setup.is_person(@game.player)
 
 // The player that the page is speaking to. They can pick up their next card while it thinks.
@@ -34,13 +35,25 @@ pub fn can_play(move: Move) -> Bool { @is_persons_turn and @game.allows(move) }
 pub fn play(move: Move) {
   if not can_play(move) { return }
   selection.clear()
-  advance(move)
+  go_to(@record.after(move))
 }
 
-// The move is dropped if another tab has got there first.
-fn advance(move: Move) {
+pub fn undo() {
+  earlier = @record.taken_back() else return
+  selection.clear()
+  go_to(earlier)
+}
+
+pub fn start_duel(opener: Player, rival: Level?) {
+  fresh = Record { setup: :duel(u32(Random.below(1 << 32)), opener, rival) }
+  selection.clear()
+  @save.change(it => it.duel = fresh)
+}
+
+// This does nothing if another tab has changed the game first.
+fn go_to(next: Record) {
   seen = @record
-  @save.change(it => if it.duel == seen { it.duel = seen.after(move) })
+  @save.change(it => if it.duel == seen { it.duel = next })
 }
 
 task play_for_the_page {
@@ -51,5 +64,6 @@ task play_for_the_page {
   await sleep(pause + cascade_step * @last_cascade.size)
 
   // It always answers the same moves in the same way, so two tabs can't disagree.
-  advance(choose(@game, level, @record.moves.sum(move => move.square())).move)
+  plan = choose(@game, level, @record.moves.sum(move => move.square()))
+  go_to(@record.after(plan.move))
 }
