@@ -1,4 +1,4 @@
-import icons { Icon }
+import widgets/tabs
 import ./state/selection
 import ./state/session
 import ./views/board_view { BoardView }
@@ -6,43 +6,37 @@ import ./views/flip_offer { FlipOffer }
 import ./views/headline { Headline }
 import ./views/history { History }
 import ./views/inspector { Inspector }
-import ./views/new_game { NewGame }
+import ./views/masthead { Masthead }
+import ./views/puzzle_brief { PuzzleBrief }
 import ./views/seat_view { SeatView }
 import ./views/weak_spots { WeakSpots }
 
 view Page() {
-  var is_dealing = false
-
   <div class="dark page" on.keydown.escape={selection.clear()}>
-    <header class="masthead">
-      <h1>"Cards That Call " <em>"Liar"</em></h1>
-      <div class="commands">
-        <button class="ghost" disabled={not session.can_undo} on.click={session.undo()}>
-          <Icon name={icons.undo_2}/>
-          <span>"Undo"</span>
-        </button>
-        <button class.primary={session.game.is_over()} on.click={@is_dealing = true}>
-          "New game"
-        </button>
-      </div>
-    </header>
-    <main class="tabletop">
-      <SeatView player={:gold}/>
-      <SeatView player={:blue}/>
-      <div class="middle">
-        <Headline/>
-        <BoardView/>
-      </div>
-      <div class="notes">
-        if selection.inspected is some(square) {
-          <Inspector square={square}/>
-          <FlipOffer square={square}/>
-        } else {
-          <WeakSpots/>
-          <History/>
-        }
-      </div>
+    <Masthead/>
+    <main>
+      <tabs.Panel id="modes" class="tabletop">
+        <SeatView player={:gold}/>
+        <SeatView player={:blue}/>
+        <div class="middle">
+          <Headline/>
+          <BoardView/>
+        </div>
+        <Notes/>
+      </tabs.Panel>
     </main>
-    if @is_dealing { <NewGame on.close={@is_dealing = false}/> }
+  </div>
+}
+
+view Notes() {
+  <div class="notes">
+    if session.setup is :puzzle(index) { <PuzzleBrief index={index}/> }
+    if selection.inspected is some(square) {
+      <Inspector square={square}/>
+      <FlipOffer square={square}/>
+    } else {
+      if session.mode == :duel { <WeakSpots/> }
+      <History/>
+    }
   </div>
 }

@@ -1,7 +1,7 @@
 // The first deal has true stones on D2 and D4, and a false one on B4. Blue opens, and holds "above
 // is true", "above is false", "right is false" and "below is true".
 import test_tabs { BrowserTab, css, open_tab, wait }
-import ./helpers { flip, hand_card, lay, scores, square }
+import ./helpers { flip, hand_card, lay, open_puzzle, scores, square }
 
 with test_tabs
 
@@ -215,4 +215,51 @@ test "two friends take turns, and the page stays out of it" {
   expect tab.texts(css(".headline strong")) == ["Gold's turn."]
   lay(tab, 1, "E5")
   expect tab.texts(css(".history b")) == ["Gold", "Blue"]
+}
+
+test "a puzzle counts as solved only when it's won, and stays solved" {
+  tab = open_puzzle(3)
+  lay(tab, 1, "E4")
+  expect tab.texts(css(".headline strong")) == ["Gold wins, 2 to 1."]
+  expect tab.count(css(".solved")) == 0
+
+  tab.click("Try again")
+  lay(tab, 1, "B2")
+  expect tab.texts(css(".headline strong")) == ["You win, 3 to 2."]
+  expect tab.texts(css(".history li")) == ["You laid B2: false. C2, D2 and B1 turned true."]
+
+  tab.click("Next puzzle")
+  tab.reload()
+  expect tab.texts(css(".solved")) == ["3"] and tab.is_visible("Mutual admiration")
+}
+
+test "closing a circle scores nothing, and its reasons say why" {
+  tab = open_puzzle(4)
+  lay(tab, 1, "B3")
+  expect scores(tab) == "0-5"
+  tab.click(square("B3"))
+  expect tab.texts(css(".summary"))
+    == ["Nothing grounds it. Its reasons go round in a circle through B3, C3, C2 and B2."]
+  expect tab.count(css(".trail path")) == 4
+}
+
+test "a draw doesn't solve a puzzle" {
+  tab = open_puzzle(5)
+  flip(tab, "C3")
+  lay(tab, 1, "A2")
+  expect tab.texts(css(".headline strong")) == ["A draw, at 3 each."]
+  expect tab.count(css(".solved")) == 0 and tab.is_visible("Try again")
+}
+
+test "a duel waits while a puzzle is open, even in the middle of the page's turn" {
+  tab = open_tab("/")
+  lay(tab, 1, "D3")
+  tab.click(hand_card(4))
+  tab.click("Puzzles")
+  wait(1m)
+  expect scores(tab) == "0-1" and tab.count(css("[data-forecast]")) == 0
+  tab.click("Duel")
+  expect scores(tab) == "1-0"
+  wait(5s)
+  expect scores(tab) == "1-1"
 }

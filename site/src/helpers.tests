@@ -1,5 +1,5 @@
 // Steps that the page's tests share.
-import test_tabs { BrowserTab, css }
+import test_tabs { BrowserTab, css, open_tab }
 import ./rules/squares { square_named }
 
 // A square, or what matches `part` inside it.
@@ -20,3 +20,10 @@ pub fn flip(tab: BrowserTab, name: Str) {
 
 // Blue's score and then Gold's.
 pub fn scores(tab: BrowserTab) -> Text { tab.texts(css(".score")).reversed().join("-") }
+
+pub fn open_puzzle(number: Int) -> BrowserTab {
+  tab = open_tab("/")
+  tab.click("Puzzles")
+  tab.click("Puzzle {number}")
+  tab
+}

@@ -6,25 +6,30 @@ import ./cascades { Change, changes }
 import ./deal { deal }
 import ./game { Game, Move }
 import ./opponent { Level }
+import ./puzzles { PuzzleIndex, puzzles }
 import ./statements { Verdict }
 
 // The page plays Gold at the level of `rival`. If there's none, two people share the screen.
-pub type Setup = duel(seed: u32, opener: Player, rival: Level?)
+pub type Setup = duel(seed: u32, opener: Player, rival: Level?) | puzzle(index: PuzzleIndex)
 Setup is Json
 
 fn Setup.start(self) -> Game {
   match self {
     :duel(seed, opener, _) => deal(seed, opener)
+    :puzzle(index) => puzzles[index].start()
   }
 }
 
 pub fn Setup.rival(self) -> Level? {
   match self {
     :duel(_, _, rival) => rival
+    :puzzle(_) => none
   }
 }
 
-pub fn Setup.is_person(self, player: Player) -> Bool { player == :blue or @rival() is none }
+pub fn Setup.is_person(self, player: Player) -> Bool {
+  player == :blue or self is :duel(_, _, none)
+}
 
 pub data Record { setup: Setup, moves: List<Move> = [] } where replay(setup, moves) is not none
 Record is Json

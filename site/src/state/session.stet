@@ -1,25 +1,22 @@
 // The game that's on the table. It's saved after every move, and is the same in every tab.
-import json { Json }
 import storage
 import ../rules/cards { Player }
 import ../rules/game { Move }
 import ../rules/opponent { Level, choose }
-import ../rules/record { Record }
+import ../rules/progress { Mode, Progress }
+import ../rules/puzzles { PuzzleIndex }
+import ../rules/record { Record, Setup }
 import ./selection
-
-// Everyone's first game is the same deal, which has a gentle opening.
-const first_duel = Record { setup: :duel(5, :blue, Level.skeptic) }
 
 // The page takes its time, so that each move can be followed, and a cascade can finish.
 const pause = 1s
 pub const cascade_step = 260ms
 
-data Save { duel: Record = first_duel }
-Save is Json
+live save = storage.slot("cards-that-call-liar", Progress {}, on.outside_change: selection.clear())
 
-live save = storage.slot("cards-that-call-liar", Save {}, on.outside_change: selection.clear())
-
-pub live record = @save.value.duel
+pub live mode = @save.value.mode
+pub live solved = @save.value.solved
+pub live record = @save.value.current()
 pub live setup = @record.setup
 pub live game = @record.game()
 pub live events = @record.events()
@@ -45,15 +42,25 @@ pub fn undo() {
 }
 
 pub fn start_duel(opener: Player, rival: Level?) {
-  fresh = Record { setup: :duel(u32(Random.below(1 << 32)), opener, rival) }
+  start(:duel(u32(Random.below(1 << 32)), opener, rival))
+}
+
+pub fn start_puzzle(index: PuzzleIndex) { start(:puzzle(index)) }
+
+fn start(fresh: Setup) {
   selection.clear()
-  @save.change(it => it.duel = fresh)
+  @save.change(it => it.open(Record { setup: fresh }))
+}
+
+pub fn switch_to(chosen: Mode) {
+  selection.clear()
+  @save.change(it => it.mode = chosen)
 }
 
 // This does nothing if another tab has changed the game first.
 fn go_to(next: Record) {
   seen = @record
-  @save.change(it => if it.duel == seen { it.duel = next })
+  @save.change(it => if it.current() == seen { it.open(next) })
 }
 
 task play_for_the_page {

@@ -5,7 +5,7 @@ import ./square_view { SquareView }
 import ./trail { Trail }
 
 pub view BoardView() {
-  <div class="board" role="group" aria-label="Board">
+  <div class="board" role="group" aria-label="Board" key={session.setup}>
     if selection.inspected is some(inspected) {
       <Trail links={selection.links} verdict={session.game.board.verdict(inspected)}/>
     }

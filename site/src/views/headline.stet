@@ -2,6 +2,7 @@
 import ../state/selection
 import ../state/session
 import ../words/game_words { result_sentence, turn_heading }
+import ./puzzle_brief { PuzzleExit }
 
 pub view Headline() {
   game = session.game
@@ -16,6 +17,7 @@ pub view Headline() {
         " {advice()}"
       }
     </p>
+    if game.is_over() and session.setup is :puzzle(index) { <PuzzleExit index={index}/> }
   </div>
 }
 

@@ -8,12 +8,8 @@ import ../rules/statements { Verdict }
 import ./lists { listed }
 
 pub fn player_name(setup: Setup, player: Player) -> Text {
-  match (player, setup.rival()) {
-    (:blue, none) => "Blue"
-    (:gold, none) => "Gold"
-    (:blue, some(_)) => "You"
-    (:gold, some(level)) => level.title
-  }
+  if is_you(setup, player) { return "You" }
+  if player == :blue { "Blue" } else { setup.rival()?.title else "Gold" }
 }
 
 fn is_you(setup: Setup, player: Player) -> Bool { not setup.is_person(player.other()) }

@@ -1,0 +1,46 @@
+// All that's remembered between visits.
+import json { Json }
+import ./opponent { Level }
+import ./record { Record }
+
+pub table Mode | title: Str {
+  duel         | "Duel"
+  puzzles      | "Puzzles"
+}
+
+Mode is Json
+
+// Everyone's first game is the same deal, which opens with a hand of simple cards.
+const first_duel = Record { setup: :duel(5, :blue, Level.skeptic) }
+
+pub data Progress {
+  mode: Mode = :duel,
+  duel: Record = first_duel,
+  puzzle: Record = Record { setup: :puzzle(0) },
+  solved: List<Int> = [],
+}
+
+Progress is Json
+
+pub fn Progress.current(self) -> Record {
+  if @mode == :duel { @duel } else { @puzzle }
+}
+
+// Puts a game on the table, in place of the last one of its kind.
+pub fn Progress.open(edit self, record: Record) {
+  claim @current() == record
+
+  // Trying a puzzle never costs anyone their duel, and a puzzle that's solved stays solved.
+  claim if record.setup is :puzzle(_) { @duel == old @duel } else { @puzzle == old @puzzle }
+  claim every index in old @solved { @solved.has(index) }
+
+  if record.setup is :puzzle(index) {
+    @mode = :puzzles
+    @puzzle = record
+    game = record.game()
+    if game.is_over() and game.leader() == :blue and not @solved.has(index) { @solved.push(index) }
+  } else {
+    @mode = :duel
+    @duel = record
+  }
+}

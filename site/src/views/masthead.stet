@@ -1,0 +1,36 @@
+import icons { Icon }
+import widgets/tabs
+import ../rules/progress { Mode }
+import ../state/session
+import ./new_game { NewGame }
+
+pub view Masthead() {
+  var is_dealing = false
+
+  <header class="masthead">
+    <h1>"Cards That Call " <em>"Liar"</em></h1>
+    <tabs.Tabs
+      id="modes"
+      aria-label="Ways to play"
+      items={Mode.all}
+      selected={session.mode}
+      on.select={session.switch_to(value)}
+    >
+      view label(mode) { {mode.title} }
+    </tabs.Tabs>
+    <div class="commands">
+      <button class="ghost" disabled={not session.can_undo} on.click={session.undo()}>
+        <Icon name={icons.undo_2}/>
+        "Undo"
+      </button>
+      if session.setup is :puzzle(index) {
+        <button on.click={session.start_puzzle(index)}>"Start over"</button>
+      } else {
+        <button class.primary={session.game.is_over()} on.click={@is_dealing = true}>
+          "New game"
+        </button>
+      }
+    </div>
+  </header>
+  if @is_dealing { <NewGame on.close={@is_dealing = false}/> }
+}
