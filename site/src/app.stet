@@ -1,6 +1,7 @@
 import widgets/tabs
 import ./state/selection
 import ./state/session
+import ./views/board_tools { BoardTools }
 import ./views/board_view { BoardView }
 import ./views/flip_offer { FlipOffer }
 import ./views/headline { Headline }
@@ -35,6 +36,7 @@ view Notes() {
       <Inspector square={square}/>
       <FlipOffer square={square}/>
     } else {
+      <BoardTools/>
       if session.mode == :duel { <WeakSpots/> }
       <History/>
     }

@@ -2,13 +2,19 @@
 import ../rules/cascades { changes }
 import ../rules/game { Move }
 import ../rules/reasons { chain }
+import ../rules/recheck { Recheck }
 import ../rules/squares { Square }
 import ./session
 
-pub var held_slot: Size? = none
+const recheck_step = 320ms
 
-// The square whose reasons are showing.
-pub var inspected: Square? = none
+pub type Attention = idle | holding(slot: Size) | inspecting(Square) | peeking | rechecking(Recheck)
+
+pub var attention = Attention.idle
+
+pub live held_slot: Size? = if @attention is :holding(slot) { slot } else { none }
+pub live inspected: Square? = if @attention is :inspecting(square) { square } else { none }
+pub live is_peeking = @attention is :peeking
 pub live links = if @inspected is some(square) { chain(session.game.board, square) } else { [] }
 
 // The move that the pointer or the keyboard is resting on.
@@ -28,13 +34,6 @@ pub live foreseen = if @preview is some(move) {
 
 pub fn consider(move: Move?) { @considered = move }
 
-// Picking up the card that's already held puts it back.
-pub fn pick_up(slot: Size) {
-  was_held = @held_slot == slot
-  clear()
-  if not was_held { @held_slot = slot }
-}
-
 // The move that would lay the held card on a square, if that's allowed now.
 pub fn lay_on(square: Square) -> Move? {
   move = Move.lay(try @held_slot, square)
@@ -46,19 +45,40 @@ pub fn press(square: Square) {
     inspect(square)
   } else if lay_on(square) is some(move) {
     session.play(move)
-  } else {
-    @inspected = none
+  } else if @held_slot is none {
+    clear()
   }
 }
 
-pub fn inspect(square: Square) {
-  was_inspected = @inspected == square
-  clear()
-  if not was_inspected { @inspected = square }
+pub fn pick_up(slot: Size) { toggle(:holding(slot)) }
+pub fn inspect(square: Square) { toggle(:inspecting(square)) }
+pub fn peek() { toggle(:peeking) }
+
+fn toggle(wanted: Attention) {
+  @attention = if @attention == wanted { :idle } else { wanted }
+  @considered = none
 }
 
 pub fn clear() {
-  @held_slot = none
-  @inspected = none
+  @attention = :idle
   @considered = none
+}
+
+// This stops by itself as soon as the person's attention goes elsewhere.
+pub action check_again() {
+  restart if running
+
+  clear()
+  @attention = :rechecking(Recheck(session.game.board, Random.below(1 << 32)))
+  loop {
+    await sleep(recheck_step)
+    :rechecking(recheck) = @attention else return
+    if recheck.is_done() { return }
+    @attention = :rechecking(Recheck { ..recheck, step: recheck.step + 1 })
+  }
+}
+
+// A recheck is of one board, so it can't outlast the page's move.
+pub fn stop_checking() {
+  if @attention is :rechecking(_) { clear() }
 }

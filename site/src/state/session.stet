@@ -72,5 +72,6 @@ task play_for_the_page {
 
   // It always answers the same moves in the same way, so two tabs can't disagree.
   plan = choose(@game, level, @record.moves.sum(move => move.square()))
+  selection.stop_checking()
   go_to(@record.after(plan.move))
 }

@@ -10,7 +10,15 @@ pub view Headline() {
 
   <div class="headline {player?.name else "drawn"}" class.over={game.is_over()}>
     <p role="status">
-      if game.is_over() {
+      if selection.is_peeking {
+        "These are the backs of the cards."
+      } else if selection.attention is :rechecking(recheck) {
+        if recheck.is_done() {
+          "A new order, and the same verdicts."
+        } else {
+          "Truth is spreading from the stones…"
+        }
+      } else if game.is_over() {
         <strong>{result_sentence(session.setup, game)}</strong>
       } else {
         <strong>{turn_heading(session.setup, game.player)}</strong>

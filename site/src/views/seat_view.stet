@@ -51,9 +51,21 @@ view Hand(player: Player) {
         on.click={selection.pick_up(slot)}
       >
         <span class="drawn" key={sentence(card.front)}>
-          <Face statement={card.front} owner={player} is_small={not is_own}/>
+          <Face
+            statement={if selection.is_peeking { card.back } else { card.front }}
+            owner={player}
+            is_small={not is_own}
+          />
         </span>
-        if is_own { <small class="back">"back: {gist(card.back)}"</small> }
+        if is_own {
+          <small class="back">
+            if selection.is_peeking {
+              "front: {gist(card.front)}"
+            } else {
+              "back: {gist(card.back)}"
+            }
+          </small>
+        }
       </button>
     }
   </div>

@@ -61,14 +61,17 @@ view LaidCard(square: Square, laid: Laid) {
   cascade = session.last_cascade
   place = cascade.find_where(change => change.square == square)
   is_exposed = place is some(at) and cascade[at].from == :truthful and cascade[at].to == :lying
-  wait = session.cascade_step * (place else 0)
+  (verdict, wait) = match selection.attention {
+    :rechecking(recheck) => (recheck.verdict(square), 0s)
+    else => (session.game.board.verdict(square), session.cascade_step * (place else 0))
+  }
 
   <span class="laid" class.flipped={laid.is_flipped} style.--wait="{wait.ms()}ms">
-    <Face
-      statement={laid.showing()}
-      owner={laid.owner}
-      verdict={session.game.board.verdict(square)}
-    />
+    if selection.is_peeking {
+      <Face statement={laid.underside()} owner={laid.owner}/>
+    } else {
+      <Face statement={laid.showing()} owner={laid.owner} verdict={verdict}/>
+    }
     if laid.is_flipped { <span class="lock"><Icon name={icons.lock}/></span> }
     if is_exposed { <span class="shout">"Liar!"</span> }
     if selection.foreseen.first_where(change => change.square == square) is some(change) {
