@@ -1,9 +1,11 @@
 import widgets/tabs
+import ./state/keys
 import ./state/selection
 import ./state/session
 import ./views/board_tools { BoardTools }
 import ./views/board_view { BoardView }
 import ./views/flip_offer { FlipOffer }
+import ./views/guide { Welcome }
 import ./views/headline { Headline }
 import ./views/history { History }
 import ./views/inspector { Inspector }
@@ -13,7 +15,7 @@ import ./views/seat_view { SeatView }
 import ./views/weak_spots { WeakSpots }
 
 view Page() {
-  <div class="dark page" on.keydown.escape={selection.clear()}>
+  <div class="dark page" on.keydown={keys.press(event)}>
     <Masthead/>
     <main>
       <tabs.Panel id="modes" class="tabletop">
@@ -35,6 +37,8 @@ view Notes() {
     if selection.inspected is some(square) {
       <Inspector square={square}/>
       <FlipOffer square={square}/>
+    } else if session.mode == :duel and session.record.moves.is_empty() {
+      <Welcome/>
     } else {
       <BoardTools/>
       if session.mode == :duel { <WeakSpots/> }

@@ -298,3 +298,23 @@ test "peeking shows each card's back, until a card is picked up" {
   expect tab.texts(css(".own .sentence, .back"))
     == ["The card above is true", "back: above is false"]
 }
+
+test "a turn can be played, and undone, from the keyboard" {
+  tab = open_puzzle(3)
+  tab.focus(square("A1"))
+  for key in ["up", "2", "1", "right", "down"] { tab.press(key) }
+  expect tab.texts(css(".square:has(.omen) .name")) == ["B1", "C2", "D2"]
+  tab.press("enter")
+  expect scores(tab) == "3-2"
+  tab.press("ctrl+z")
+  expect scores(tab) == "0-2"
+}
+
+test "keys that are pressed while the rules are open don't reach the game" {
+  tab = open_with_a_chain()
+  tab.click("Rules")
+  expect tab.is_visible("Back to the table")
+  tab.press("ctrl+z")
+  tab.press("escape")
+  expect not tab.is_visible("Back to the table") and scores(tab) == "2-2"
+}

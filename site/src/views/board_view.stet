@@ -1,14 +1,39 @@
-import ../rules/squares { all_squares }
+import ../rules/squares { Side, Square, all_squares, neighbor }
 import ../state/selection
 import ../state/session
 import ./square_view { SquareView }
 import ./trail { Trail }
 
+table side_for(key: Str) -> Side? {
+  "ArrowUp"    => :above
+  "ArrowRight" => :right
+  "ArrowDown"  => :below
+  "ArrowLeft"  => :left
+  else         => none
+}
+
 pub view BoardView() {
-  <div class="board" role="group" aria-label="Board" key={session.setup}>
+  // The Tab key stops at just this square, and the arrow keys go on from it.
+  var cursor: Square = 0
+
+  fn move_cursor(event: KeyEvent) {
+    side = side_for(event.key) else return
+    event.prevent_default()
+    if neighbor(@cursor, side) is some(next) { Window.focus("square-{next}") }
+  }
+
+  <div
+    class="board"
+    role="group"
+    aria-label="Board"
+    key={session.setup}
+    on.keydown={move_cursor(event)}
+  >
     if selection.inspected is some(inspected) {
       <Trail links={selection.links} verdict={session.game.board.verdict(inspected)}/>
     }
-    for square in all_squares { <SquareView square={square}/> }
+    for square in all_squares {
+      <SquareView square={square} is_cursor={square == @cursor} on.reach={@cursor = square}/>
+    }
   </div>
 }

@@ -2,10 +2,12 @@ import icons { Icon }
 import widgets/tabs
 import ../rules/progress { Mode }
 import ../state/session
+import ./guide { Rules }
 import ./new_game { NewGame }
 
 pub view Masthead() {
   var is_dealing = false
+  var is_reading_rules = false
 
   <header class="masthead">
     <h1>"Cards That Call " <em>"Liar"</em></h1>
@@ -19,6 +21,10 @@ pub view Masthead() {
       view label(mode) { {mode.title} }
     </tabs.Tabs>
     <div class="commands">
+      <button class="ghost" on.click={@is_reading_rules = true}>
+        <Icon name={icons.book_open}/>
+        "Rules"
+      </button>
       <button class="ghost" disabled={not session.can_undo} on.click={session.undo()}>
         <Icon name={icons.undo_2}/>
         "Undo"
@@ -32,5 +38,6 @@ pub view Masthead() {
       }
     </div>
   </header>
+  if @is_reading_rules { <Rules on.close={@is_reading_rules = false}/> }
   if @is_dealing { <NewGame on.close={@is_dealing = false}/> }
 }

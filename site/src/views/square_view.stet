@@ -9,7 +9,7 @@ import ../words/game_words { player_name }
 import ../words/statement_words { sentence }
 import ./pieces { Face, Stone }
 
-pub view SquareView(square: Square) {
+pub view SquareView(square: Square, is_cursor: Bool, on.reach) {
   board = session.game.board
 
   <button
@@ -18,11 +18,15 @@ pub view SquareView(square: Square) {
       selection.inspected is not none and selection.links.all(link => link.square != square)
     }
     id="square-{square}"
+    tabindex={if is_cursor { 0 } else { -1 }}
     aria-label="{square_name(square)}: {describe(board, square)}"
     on.click={selection.press(square)}
     on.pointerenter={selection.consider(selection.lay_on(square))}
     on.pointerleave={selection.consider(none)}
-    on.focus={selection.consider(selection.lay_on(square))}
+    on.focus={
+      on.reach()
+      selection.consider(selection.lay_on(square))
+    }
     on.blur={selection.consider(none)}
   >
     <span class="name" class.latest={session.record.moves.last()?.square() == square}>
