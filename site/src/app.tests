@@ -1,7 +1,7 @@
 // The first deal has true stones on D2 and D4, and a false one on B4. Blue opens, and holds "above
 // is true", "above is false", "right is false" and "below is true".
 import test_tabs { BrowserTab, css, open_tab, wait }
-import ./helpers { flip, hand_card, lay, open_puzzle, scores, square }
+import ./helpers { flip, hand_card, lay, open_puzzle, play_a_round, scores, square }
 
 with test_tabs
 
@@ -76,13 +76,7 @@ test "two tabs that both think about a move make it only once" {
 
 test "a whole game ends with a result that matches the true cards on the board" {
   tab = open_tab("/")
-  for _ in 0..11 {
-    tab.click(hand_card(1))
-    scoring = tab.texts(css(".square:has([data-forecast=true]) .name"))
-    tab.click(square((scoring + tab.texts(css(".square:has(.vacancy) .name")))[0]))
-    wait(20s)
-  }
-
+  for _ in 0..11 { play_a_round(tab) }
   blue = tab.count(css(".board .blue[data-verdict=true]"))
   gold = tab.count(css(".board .gold[data-verdict=true]"))
   expect tab.count(css(".laid")) == 22 and scores(tab) == "{blue}-{gold}"
@@ -317,4 +311,12 @@ test "keys that are pressed while the rules are open don't reach the game" {
   tab.press("ctrl+z")
   tab.press("escape")
   expect not tab.is_visible("Back to the table") and scores(tab) == "2-2"
+}
+
+test "someone who has kept both flips is warned in their last two turns" {
+  tab = open_tab("/")
+  for turn in 1..=11 {
+    expect tab.has_text(css(".headline"), "or lose it") == (turn >= 10)
+    play_a_round(tab)
+  }
 }

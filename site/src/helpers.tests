@@ -1,5 +1,5 @@
 // Steps that the page's tests share.
-import test_tabs { BrowserTab, css, open_tab }
+import test_tabs { BrowserTab, css, open_tab, wait }
 import ./rules/squares { square_named }
 
 // A square, or what matches `part` inside it.
@@ -26,4 +26,12 @@ pub fn open_puzzle(number: Int) -> BrowserTab {
   tab.click("Puzzles")
   tab.click("Puzzle {number}")
   tab
+}
+
+// Lays the first card where it scores, if it can, and waits for the page's answer.
+pub fn play_a_round(tab: BrowserTab) {
+  tab.click(hand_card(1))
+  scoring = tab.texts(css(".square:has([data-forecast=true]) .name"))
+  tab.click(square((scoring + tab.texts(css(".square:has(.vacancy) .name")))[0]))
+  wait(20s)
 }

@@ -44,6 +44,14 @@ pub fn Game.empty_count(self) -> Size { @board.cells.count(cell => cell is :empt
 
 pub fn Game.is_over(self) -> Bool { @seat(@player).hand.is_empty() or @empty_count() == 0 }
 
+// Whether the player needs all of their remaining turns, if they're to use all of their flips.
+pub fn Game.is_last_call_for_flips(self) -> Bool {
+  seat = @seat(@player)
+  is_alone = @seat(@player.other()).hand.is_empty()
+  turns_left = if is_alone { seat.hand.size + seat.pile.size } else { @empty_count().ceil_div(2) }
+  turns_left <= seat.flips_left
+}
+
 // Returns none while the scores are level.
 pub fn Game.leader(self) -> Player? {
   claim every player: Player {

@@ -43,8 +43,7 @@ pub fn choose(game: Game, level: Level, seed: Int) -> Plan {
 
 // A flip that's never used is worth nothing, so in its last turns any gain will do.
 fn flip_price(game: Game, level: Level) -> Int {
-  turns_left = game.empty_count().ceil_div(2)
-  if turns_left <= game.seat(game.player).flips_left { 1 } else { level.patience }
+  if game.is_last_call_for_flips() { 1 } else { level.patience }
 }
 
 // A tie goes to the move that's tried first, so those that score at once are put ahead.

@@ -1,7 +1,9 @@
 // The line above the board, which says what to do now.
+import ../rules/game { Game }
+import ../rules/squares { square_name }
 import ../state/selection
 import ../state/session
-import ../words/game_words { result_sentence, turn_heading }
+import ../words/game_words { move_sentence, player_name, result_sentence, turn_heading }
 import ./puzzle_brief { PuzzleExit }
 
 pub view Headline() {
@@ -9,6 +11,11 @@ pub view Headline() {
   player = if game.is_over() { game.leader() } else { game.player }
 
   <div class="headline {player?.name else "drawn"}" class.over={game.is_over()}>
+    <p class="sr-only" aria-live="polite">
+      if session.events.last() is some(event) {
+        "{player_name(session.setup, event.player)} {move_sentence(event)}"
+      }
+    </p>
     <p role="status">
       if selection.is_peeking {
         "These are the backs of the cards."
@@ -22,17 +29,29 @@ pub view Headline() {
         <strong>{result_sentence(session.setup, game)}</strong>
       } else {
         <strong>{turn_heading(session.setup, game.player)}</strong>
-        " {advice()}"
+        " {advice(game)}"
       }
     </p>
     if game.is_over() and session.setup is :puzzle(index) { <PuzzleExit index={index}/> }
   </div>
 }
 
-fn advice() -> Str {
-  if not session.is_persons_turn { return "It's searching for a cascade." }
-  if selection.held_slot is not none { return "Lay it on a square. Green ones score." }
-  if session.game.has_flipped { return "Now pick a card to lay." }
-  if session.game.flips().is_empty() { return "Pick a card from your hand." }
-  "Pick a card to lay, or first flip one on the board."
+fn advice(game: Game) -> Text {
+  if not session.is_persons_turn {
+    some(:flip(square)) = session.record.moves.last() else return "It's searching for a cascade."
+    return "It has flipped {square_name(square)}!"
+  }
+
+  is_holding = selection.held_slot is not none
+  can_flip = not game.flips().is_empty()
+  if can_flip and game.is_last_call_for_flips() {
+    return "Use a flip before you lay a card, or lose it."
+  }
+
+  if is_holding { return "Lay it on a square. Green ones score." }
+  if can_flip {
+    "Pick a card to lay, or click one on the board."
+  } else {
+    "Pick a card from your hand."
+  }
 }
