@@ -14,7 +14,7 @@
   --undecided: #b9c2d3;
 }
 
-body { min-height: 100dvh; background: radial-gradient(ellipse at 50% 0, #17233a, var(--night) 70%) fixed }
+body { min-height: 100dvh; background: var(--night) radial-gradient(ellipse at 50% 0, #17233a, var(--night) 70%) no-repeat }
 
 /* Whatever belongs to a player takes its color from `--owner`. */
 .blue { --owner: #8ec9ff }
@@ -25,6 +25,7 @@ body { min-height: 100dvh; background: radial-gradient(ellipse at 50% 0, #17233a
 [data-verdict="undecided"] { --verdict: var(--undecided) }
 
 dialog { border: 1px solid #ffffff20; border-radius: 18px; background: var(--panel) }
+dialog h2 { font: 600 1.6rem/1.2 var(--font-heading) }
 
 /* A note is one of the panels beside the board. */
 .note {

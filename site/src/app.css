@@ -16,8 +16,15 @@
 .middle { grid-area: middle }
 .notes { grid-area: notes; display: flex; flex-direction: column; gap: 10px; max-height: calc(var(--board) + 48px); overflow-y: auto }
 
-@media (max-width: 1020px) {
-  .page { width: auto; max-width: 620px; padding-inline: 8px }
-  .tabletop { grid-template: "middle" "blue" "notes" "gold" / minmax(0, 1fr) }
+/* On a narrow screen the reasons come straight after the board, while they're showing. */
+@media (max-width: 1060px) {
+  .page { width: auto; max-width: clamp(420px, 100dvh - 330px, 680px); padding-inline: 8px }
+
+  .tabletop {
+    grid-template: "blue gold" "middle middle" "hand hand" "notes notes" "other other" / minmax(0, 1fr) minmax(0, 1fr);
+    gap: 6px 8px;
+  }
+
+  .tabletop:has(:global(.inspector)) { grid-template-areas: "blue gold" "middle middle" "notes notes" "hand hand" "other other" }
   .notes { max-height: none }
 }

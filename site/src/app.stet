@@ -33,13 +33,13 @@ view Page() {
 
 view Notes() {
   <div class="notes">
-    if session.setup is :puzzle(index) { <PuzzleBrief index={index}/> }
     if selection.inspected is some(square) {
       <Inspector square={square}/>
       <FlipOffer square={square}/>
     } else if session.mode == :duel and session.record.moves.is_empty() {
       <Welcome/>
     } else {
+      if session.setup is :puzzle(index) { <PuzzleBrief index={index}/> }
       <BoardTools/>
       if session.mode == :duel { <WeakSpots/> }
       <History/>

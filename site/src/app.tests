@@ -1,6 +1,6 @@
 // The first deal has true stones on D2 and D4, and a false one on B4. Blue opens, and holds "above
 // is true", "above is false", "right is false" and "below is true".
-import test_tabs { BrowserTab, css, open_tab, wait }
+import test_tabs { BrowserTab, css, open_blank_tab, open_tab, wait }
 import ./helpers { flip, hand_card, lay, open_puzzle, play_a_round, scores, square }
 
 with test_tabs
@@ -319,4 +319,18 @@ test "someone who has kept both flips is warned in their last two turns" {
     expect tab.has_text(css(".headline"), "or lose it") == (turn >= 10)
     play_a_round(tab)
   }
+}
+
+test "on a phone the board and the hand are both in sight, and a card is laid by two taps" {
+  set_time_limit(120s)
+  tab = open_blank_tab()
+  tab.add_touch_screen()
+  tab.resize(375, 760)
+  tab.visit("/")
+  expect not tab.overflows_horizontally(css("html"))
+  hand = tab.bounding_box(css(".own"))
+  expect hand.y + hand.height <= 760.0
+  tab.tap(hand_card(1))
+  tab.tap(square("D3"))
+  expect scores(tab) == "1-0"
 }

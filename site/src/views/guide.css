@@ -3,7 +3,7 @@ figure div { display: grid; grid-auto-flow: column; grid-auto-columns: 84px; jus
 figcaption { margin-top: 10px; color: var(--undecided); font-size: .875rem }
 
 .rules { width: min(50rem, 100vw - 1.5rem); max-width: none }
-.rules h2 { margin: 0; font-size: 1.6rem; outline: none }
+.rules h2 { margin: 0; outline: none }
 .halves { display: grid; grid-template-columns: repeat(auto-fit, minmax(17rem, 1fr)); gap: 8px 32px; margin: 12px 0 }
 .halves > div { display: grid; align-content: start; gap: 6px }
 .halves p { margin: 0; font-size: .875rem }

@@ -1,5 +1,5 @@
 form { gap: 10px }
-h2 { font-size: 1.5rem }
+h2 { margin: 0 0 4px }
 
 .rival {
   display: flex;

@@ -66,7 +66,8 @@
 [data-verdict="false"] .stamp { border: 1.6cqw solid; color: var(--false); rotate: -7deg }
 [data-verdict="undecided"] .stamp { padding-inline: 0; color: var(--undecided); letter-spacing: 0; text-transform: none }
 
-@media (max-width: 560px) {
+/* These are the screens on which a card is too small for its whole sentence. */
+@media (max-width: 560px), (max-width: 1060px) and (max-height: 860px), (max-height: 600px) {
   .sentence { display: none }
   .gist { display: block }
   .stamp { font-size: 14.5cqw }

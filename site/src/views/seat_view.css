@@ -30,11 +30,22 @@ p { margin: 0 }
 .slot:enabled[aria-pressed="true"] { translate: 0 -6px }
 .slot[aria-pressed="true"] .drawn { rotate: -3deg; box-shadow: 0 0 0 3px white, 0 0 22px 4px var(--owner) }
 .drawn { display: block; border-radius: 10%; transition: rotate .15s, box-shadow .15s; animation: draw .4s ease-out }
-.back { display: block; margin: 9px -8px 0; color: var(--muted-foreground); font-size: .7rem; line-height: 1.1; text-align: center }
+.back { display: block; margin: 12px -8px 0; color: var(--muted-foreground); font-size: .7rem; line-height: 1.1; text-align: center }
 
 @keyframes draw { from { opacity: 0; translate: 0 16px } }
 
-@media (max-width: 1020px) {
-  .seat { padding: 8px 14px 10px }
-  .hand { grid-template-columns: repeat(4, minmax(0, 1fr)); gap: 16px; margin-top: 10px }
+/* On a narrow screen a seat comes apart, with its score above the board and its hand below. */
+@media (max-width: 1060px) {
+  .seat { display: contents }
+  header { gap: 2px; padding: 6px 10px; border: 1px solid #ffffff14; border-radius: 12px; background: var(--panel) }
+  .active header { border-color: var(--owner) }
+  .gold header { grid-area: gold }
+  .blue header { grid-area: blue }
+  h2 { font-size: 1.05rem }
+  .tally, .flips { font-size: .68rem }
+  .score { font-size: 1.8rem }
+  .points small { display: none }
+  .hand { grid-area: other; gap: 14px; margin: 10px 15% }
+  .own { grid-area: hand; grid-template-columns: repeat(4, minmax(0, 1fr)); gap: 16px; margin: 12px 10px 6px }
+  .back { margin-inline: -6px; font-size: .62rem }
 }
