@@ -334,3 +334,11 @@ test "on a phone the board and the hand are both in sight, and a card is laid by
   tab.tap(square("D3"))
   expect scores(tab) == "1-0"
 }
+
+test "the page doesn't speak of green squares when there are none" {
+  tab = open_puzzle(4)
+  tab.click(hand_card(2))
+  expect tab.has_text(css(".headline"), "Green ones score.")
+  tab.click(hand_card(1))
+  expect tab.has_text(css(".headline"), "That card isn't true anywhere yet.")
+}

@@ -14,10 +14,11 @@ const stones = [true, false, true]
 const deck: List<Card> = sketch_cards("""
   +^/-^  +>/->  +v/-v  +</+>
   ->/+>  -v/+v  -</+<  -^/-v
-  +H/-h  +V/-i  +h/-H  -i/+V  !H/=H  +i/-h
+  +H/-h  +V/-i  +h/-H  -i/+V  !H/=H  +i/-<
   """)
 
-// Both players get the same deck, each in an order of its own.
+// Both players get the same deck, each in an order of its own. A saved game has only its seed and
+// its moves, so any change to the deal spoils the games that people have under way.
 pub fn deal(seed: Int, opener: Player) -> Game {
   var rng = random.new(seed)
   board = scatter_stones(edit rng)

@@ -4,6 +4,7 @@ import ../rules/game { Move }
 import ../rules/reasons { chain }
 import ../rules/recheck { Recheck }
 import ../rules/squares { Square }
+import ../rules/statements { Verdict }
 import ./session
 
 const recheck_step = 320ms
@@ -38,6 +39,11 @@ pub fn consider(move: Move?) { @considered = move }
 pub fn lay_on(square: Square) -> Move? {
   move = Move.lay(try @held_slot, square)
   if session.can_play(move) { move } else { none }
+}
+
+// The verdict that the held card would get on a square.
+pub fn forecast(square: Square) -> Verdict? {
+  session.game.board_after(try lay_on(square)).verdict(square)
 }
 
 pub fn press(square: Square) {

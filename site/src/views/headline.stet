@@ -1,6 +1,7 @@
 // The line above the board, which says what to do now.
 import ../rules/game { Game }
-import ../rules/squares { square_name }
+import ../rules/squares { all_squares, square_name }
+import ../rules/statements { Verdict }
 import ../state/selection
 import ../state/session
 import ../words/game_words { move_sentence, player_name, result_sentence, turn_heading }
@@ -42,16 +43,24 @@ fn advice(game: Game) -> Text {
     return "It has flipped {square_name(square)}!"
   }
 
-  is_holding = selection.held_slot is not none
   can_flip = not game.flips().is_empty()
   if can_flip and game.is_last_call_for_flips() {
     return "Use a flip before you lay a card, or lose it."
   }
 
-  if is_holding { return "Lay it on a square. Green ones score." }
+  if selection.held_slot is not none { return advice_on_held_card() }
   if can_flip {
     "Pick a card to lay, or click one on the board."
   } else {
     "Pick a card from your hand."
+  }
+}
+
+fn advice_on_held_card() -> Text {
+  can_score = all_squares.any(square => selection.forecast(square) == Verdict.truthful)
+  if can_score {
+    "Lay it on a square. Green ones score."
+  } else {
+    "That card isn't true anywhere yet."
   }
 }

@@ -44,7 +44,7 @@ pub view SquareView(square: Square, is_cursor: Bool, on.reach) {
 view Vacancy(square: Square) {
   game = session.game
   move = selection.lay_on(square)
-  verdict = move.map(lay => game.board_after(lay).verdict(square))
+  verdict = selection.forecast(square)
 
   <span class="vacancy" data-forecast={verdict?.word}>
     if move is some(:lay(slot, _)) and selection.preview == move {
@@ -86,8 +86,8 @@ view LaidCard(square: Square, laid: Laid) {
 
 fn describe(board: Board, square: Square) -> Text {
   match board.cells[square] {
-    :empty if selection.lay_on(square) is some(move) =>
-      "empty, and your card would be {session.game.board_after(move).verdict(square).word} here"
+    :empty if selection.forecast(square) is some(verdict) =>
+      "empty, and your card would be {verdict.word} here"
     :empty => "empty"
     :stone(_) => "a fixed fact, {board.verdict(square).word}"
     :card(laid) => {
