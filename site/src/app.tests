@@ -342,3 +342,32 @@ test "the page doesn't speak of green squares when there are none" {
   tab.click(hand_card(1))
   expect tab.has_text(css(".headline"), "That card isn't true anywhere yet.")
 }
+
+test "a card's arrows point at the neighbors that it names, and its label gives its verdict" {
+  tab = open_puzzle(3)
+  expect tab.attribute(square("B1", ".accuse"), "transform") == "rotate(180) translate(-15 -51)"
+  expect tab.attribute(square("C4", ".vouch"), "transform") == "rotate(90) translate(-15 -51)"
+  expect tab.name_of(square("C4")) == "C4: Gold said “The card on my right is true”, which is true"
+}
+
+test "a save that can't be read gives a fresh game" {
+  tab = open_blank_tab()
+  tab.store(:local, "cards-that-call-liar", each(`{"duel":`, `{"mode":"chess"}`))
+  tab.visit("/")
+  lay(tab, 1, "D3")
+  expect scores(tab) == "1-0"
+}
+
+test "the game goes on in a browser that can't save it" {
+  tab = open_tab("/")
+  play_a_round(tab)
+  tab.set_storage_full(true)
+  for _ in 0..2 { play_a_round(tab) }
+  expect tab.count(css(".laid")) == 6
+}
+
+test "no run of clicks and keys breaks the page" {
+  set_time_limit(120s)
+  tab = if each(true, false) { open_with_a_chain() } else { open_puzzle(9) }
+  tab.run_random_steps(150)
+}
