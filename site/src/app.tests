@@ -1,7 +1,11 @@
 // The first deal has true stones on D2 and D4, and a false one on B4. Blue opens, and holds "above
 // is true", "above is false", "right is false" and "below is true".
+import json
 import test_tabs { BrowserTab, css, open_blank_tab, open_tab, wait }
 import ./helpers { flip, hand_card, lay, open_puzzle, play_a_round, scores, square }
+import ./rules/opponent { Level }
+import ./rules/progress { Progress }
+import ./rules/record { Record }
 
 with test_tabs
 
@@ -127,6 +131,8 @@ test "a flip does just what its preview said" {
   expect scores(tab) == "0-2" and tab.count(css(".omen")) == 0
   expect tab.texts(square("A4", ".sentence")) == ["The card on my right is true"]
   expect tab.texts(css(".history li"))[0] == "You flipped A4: false. A5 turned false."
+  expect tab.texts(css(".square:has(.shout) .name")) == ["A4", "A5"]
+  expect tab.texts(css(".square:has(.lock) .name")) == ["A4"]
   expect tab.texts(css(".flips")) == ["2 flips left", "1 flip left"]
 }
 
@@ -298,6 +304,8 @@ test "a turn can be played, and undone, from the keyboard" {
   tab.focus(square("A1"))
   for key in ["up", "2", "1", "right", "down"] { tab.press(key) }
   expect tab.texts(css(".square:has(.omen) .name")) == ["B1", "C2", "D2"]
+  expect tab.texts(css(".phantom .sentence, .phantom .stamp"))
+    == ["The card on my left is true", "false"]
   tab.press("enter")
   expect scores(tab) == "3-2"
   tab.press("ctrl+z")
@@ -370,4 +378,18 @@ test "no run of clicks and keys breaks the page" {
   set_time_limit(120s)
   tab = if each(true, false) { open_with_a_chain() } else { open_puzzle(9) }
   tab.run_random_steps(150)
+}
+
+test "the Gossip spends both flips at once, and your cards are then said to be safe" {
+  tab = open_blank_tab()
+  duel = Record { setup: :duel(5, :blue, Level.gossip) }
+  tab.store(:local, "cards-that-call-liar", json.encode(Progress { duel }))
+  tab.visit("/")
+  lay(tab, 1, "D3")
+  wait(1.5s)
+  expect tab.has_text(css(".headline"), "It has flipped D3!")
+  wait(5s)
+  for _ in 0..2 { play_a_round(tab) }
+  expect tab.texts(css(".flips")) == ["0 flips left", "2 flips left"]
+  expect tab.is_visible("The Gossip can't flip again, so your true cards are safe.")
 }
