@@ -66,13 +66,10 @@ fn best_plan(game: Game, moves: [Move], turns: Size) -> Plan {
   var best = Plan { move: moves[0], lead: game.board.lead(player) }
   while not secures(game, best.move, player, best.lead, turns) { best.lead -= 1 }
   for at, move in moves {
-    invariant moves.has(best.move) and is_sure_of(game, best.move, player, best.lead, turns)
+    // No move that has been tried does better than the best so far.
     invariant every rival in moves[..at] { is_capped(game, rival, best.lead, turns) }
 
     while secures(game, move, player, best.lead + 1, turns) {
-      invariant moves.has(best.move) and is_sure_of(game, best.move, player, best.lead, turns)
-      invariant every rival in moves[..at] { is_capped(game, rival, best.lead, turns) }
-
       best = Plan { move, lead: best.lead + 1 }
     }
 

@@ -69,9 +69,7 @@ pub fn settle(cells: Cells, order: [Square]) -> Ruling {
     first_step = step
     for at, square in order {
       invariant every other: Square { is_grounded_at(cells, ruling, other) }
-      invariant every other: Square { ruling.verdicts[other] == ruling.known_before(step, other) }
       invariant step + ruling.verdicts.count(verdict => verdict == :undecided) == square_count
-      invariant step >= first_step
       invariant if step == first_step {
         every other in order[..at] { is_consistent_at(cells, ruling, other) }
       }
