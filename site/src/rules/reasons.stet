@@ -23,6 +23,7 @@ pub fn reasons(board: Board, square: Square) -> List<Square> {
 
   // So it has to stop somewhere, and that can only be at a stone.
   claim result.is_empty() == (board.cells[square] is :stone(_))
+  claim never panics
 
   laid = board.card_at(square) else return []
   (first_side, second_side) = laid.showing().sides()

@@ -57,6 +57,7 @@ pub fn settle(cells: Cells, order: [Square]) -> Ruling {
   require every square in 0..square_count { order.has(square) }
   claim is_sound(cells, result)
   claim terminates
+  claim never panics
 
   var ruling = Ruling { verdicts: [:undecided; square_count], steps: [0; square_count] }
   var step: Size = 0
