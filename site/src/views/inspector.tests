@@ -1,0 +1,65 @@
+import test_tabs { css }
+import ../helpers { flip, open_puzzle, square }
+import ../rules/puzzles { puzzles }
+import ../rules/reasons { chain }
+import ../rules/squares { all_squares }
+
+with test_tabs
+
+test "a long chain is shown whole, down both of its branches to their stones" {
+  tab = open_puzzle(8)
+  tab.click(square("D4"))
+  expect tab.texts(css(".summary")) == ["Its reasons reach solid ground at C4 and C1."]
+  expect tab.texts(css(".inspector li > b")) == ["D4", "C4", "E4", "E3", "D3", "C3", "C2", "C1"]
+  expect tab.texts(css(".because")) == [
+    "C4 is true and E4 is true, so it's true.",
+    "It's simply true.",
+    "E3 is false, so it's true.",
+    "D3 is true, so it's false.",
+    "C3 is true, so it's true.",
+    "C2 is true, so it's true.",
+    "C1 is false, so it's true.",
+    "It's simply false.",
+  ]
+
+  expect tab.texts(css(".inspector li[data-verdict=false] > b")) == ["E3", "C1"]
+  expect tab.texts(css(".square:not(.faded) .name"))
+    == ["C1", "C2", "C3", "D3", "E3", "C4", "D4", "E4"]
+  expect (tab.count(css(".trail rect")), tab.count(css(".trail path"))) == (8, 7)
+}
+
+test "an undecided card's chain is shown as far as the gap that it's waiting on" {
+  tab = open_puzzle(7)
+  tab.click(square("C3"))
+  expect tab.texts(css(".because")) == [
+    "B3 is true and D3 is undecided, so it's undecided.",
+    "D2 is empty, so it's undecided.",
+    "It's neither true nor false.",
+  ]
+}
+
+test "a flipped card is explained by what's on its back" {
+  tab = open_puzzle(8)
+  flip(tab, "C2")
+  tab.click(square("B2"))
+  expect tab.texts(css(".inspector h2")) == ["Why B2 is false"]
+  expect tab.texts(css(".inspector .says")) == [
+    "“The card on my right is true.”",
+    "“The card below is false.”",
+    "“A card above or below is true.”",
+    "A fixed fact.",
+  ]
+}
+
+test "each card and stone on a crowded board shows all of its own chain" {
+  index = each(6, 7, 8)
+  (tab, board) = (open_puzzle(index + 1), puzzles[index].start().board)
+  for start in all_squares {
+    if board.is_empty_at(start) { continue }
+    tab.click(square(square_name(start)))
+    links = chain(board, start)
+    expect tab.texts(css(".inspector li > b")) == links.map(link => square_name(link.square))
+    expect tab.count(css(".square:not(.faded)")) == links.size
+    expect tab.count(css(".trail path")) == links.sum(link => link.leans_on.size)
+  }
+}
