@@ -1,11 +1,18 @@
 // Why a square has its verdict.
 import ./board { Board }
-import ./squares { Side, Square, neighbor }
+import ./squares { Side, Square, neighbor, square_count }
 import ./statements { Verdict }
-import ./truth { judge }
+import ./truth { Cells, judge }
 
 // A square in a chain, with the neighbors that account for its verdict.
 pub data Link { key square: Square, leans_on: List<Square> }
+
+// There's a card on `square`, and what it says is about `other`.
+spec fn speaks_of(cells: Cells, square: Square, other: Square) -> Bool {
+  :card(laid) = cells[square] else return false
+  (first, second) = laid.showing().sides()
+  neighbor(square, first) == other or neighbor(square, second) == other
+}
 
 // The neighbors that decided a square, leaving out one that wasn't needed.
 pub fn reasons(board: Board, square: Square) -> List<Square> {
@@ -17,6 +24,9 @@ pub fn reasons(board: Board, square: Square) -> List<Square> {
   } else {
     Verdict.undecided
   }) == board.verdict(square)
+
+  // Each is a neighbor that the card names.
+  claim every reason in result { speaks_of(board.cells, square, reason) }
 
   // Each was decided earlier, so following reasons never goes round in a circle.
   claim every reason in result { came_before(board, reason, square) }
@@ -64,18 +74,70 @@ pub fn neighbors_named(board: Board, square: Square) -> List<Square> {
 
 // An undecided card has no reasons, but it does have neighbors that it's waiting for.
 fn leans_on(board: Board, square: Square) -> List<Square> {
+  claim if board.verdict(square) != :undecided {
+    result == reasons(board, square)
+  } else {
+    every other: Square {
+      result.has(other)
+        == (speaks_of(board.cells, square, other) and board.verdict(other) == :undecided)
+    }
+  }
+
   if board.verdict(square) != :undecided { return reasons(board, square) }
   neighbors_named(board, square).filter(other => board.verdict(other) == :undecided)
 }
 
+spec fn includes(links: [Link], square: Square) -> Bool {
+  any link in links { link.square == square }
+}
+
+spec fn is_leaned_on(links: [Link], square: Square) -> Bool {
+  any link in links { link.leans_on.has(square) }
+}
+
 // `start` and all that it leans on, each once. One branch is followed to its end before the next.
 pub fn chain(board: Board, start: Square) -> List<Link> {
+  claim result.size > 0 and result[0].square == start
+
+  // It has no gaps: each link gives all of its reasons, and each of those has a link of its own.
+  claim every link in result { link.leans_on == leans_on(board, link.square) }
+  claim every link in result {
+    every reason in link.leans_on { includes(result, reason) }
+  }
+
+  // It has nothing to spare: each later link is a reason for an earlier one, and none is repeated.
+  claim every at in 1..result.size { is_leaned_on(result[..at], result[at].square) }
+  claim every at in 0..result.size { not includes(result[..at], result[at].square) }
+
+  // A verdict never rests on a square that has none, and no decided square is blamed for a doubt.
+  claim every link in result {
+    (board.verdict(link.square) == :undecided) == (board.verdict(start) == :undecided)
+  }
+
+  claim terminates
+  claim never panics
+
   var links = List<Link>(), pending: List<Square> = [start]
   while pending.pop() is some(square) {
+    invariant if links.is_empty() { pending == [start] } else { links[0].square == start }
+    invariant every link in links {
+      every reason in link.leans_on { includes(links, reason) or pending.has(reason) }
+    }
+
+    invariant links.is_empty() or every waiting in pending { is_leaned_on(links, waiting) }
+    invariant every waiting in pending {
+      (board.verdict(waiting) == :undecided) == (board.verdict(start) == :undecided)
+    }
+
+    invariant every at in 0..links.size { not includes(links[..at], links[at].square) }
+    invariant links.size <= square_count
+    decreases (square_count - links.size, pending.size)
+
     if links.any(link => link.square == square) { continue }
     supports = leans_on(board, square)
     pending.append(supports.reversed())
     links.push(Link { square, leans_on: supports })
+    proof pigeonhole_in_range(links, link => link.square, 0, square_count)
   }
 
   links
@@ -83,4 +145,38 @@ pub fn chain(board: Board, start: Square) -> List<Link> {
 
 pub fn is_in_a_circle(board: Board, square: Square) -> Bool {
   chain(board, square).any(link => link.leans_on.has(square))
+}
+
+// A chain leaves out nothing that matters. Any board that has the same cards and stones on the
+// chain's squares gives the same verdict, whatever is on the rest.
+pub proof fn chain_is_the_whole_story(board: Board, start: Square, other: Board) {
+  require board.verdict(start) != :undecided
+  require every link in chain(board, start) { other.cells[link.square] == board.cells[link.square] }
+  claim other.verdict(start) == board.verdict(start)
+
+  verdict_carries_over(board, chain(board, start), other, chain(board, start)[0])
+}
+
+// This goes by induction on the step at which the link's square was decided.
+proof fn verdict_carries_over(board: Board, links: [Link], other: Board, link: Link) {
+  require links.has(link)
+  require every member in links {
+    board.verdict(member.square) != :undecided
+      and member.leans_on == reasons(board, member.square)
+      and other.cells[member.square] == board.cells[member.square]
+      and every reason in member.leans_on { includes(links, reason) }
+  }
+
+  claim other.verdict(link.square) == board.verdict(link.square)
+  decreases board.ruling.steps[link.square]
+
+  prove every earlier in links {
+    if link.leans_on.has(earlier.square) {
+      other.verdict(earlier.square) == board.verdict(earlier.square)
+    }
+  } by {
+    verdict_carries_over(board, links, other, earlier)
+  }
+
+  prove every reason in link.leans_on { other.verdict(reason) == board.verdict(reason) }
 }
