@@ -10,6 +10,13 @@ pub type Side = above | right | below | left
 
 pub const all_squares: List<Square> = List.filled_by(square_count, number => Square(number))
 
+// Scores and searches go through `all_squares`, so it mustn't skip a square or repeat one.
+pub proof fn each_square_is_listed_once() {
+  claim all_squares.size == 25
+  claim every square: Square { all_squares[square] == square and all_squares.has(square) }
+  claim all_squares.strictly_sorted((a, b) => a < b)
+}
+
 pub fn column(square: Square) -> Int { square % board_width }
 pub fn row(square: Square) -> Int { square / board_width }
 
