@@ -1,11 +1,10 @@
 // The first deal has true stones on D2 and D4, and a false one on B4. Blue opens, and holds "above
 // is true", "above is false", "right is false" and "below is true".
-import json
 import test_tabs { BrowserTab, css, open_blank_tab, open_tab, wait }
-import ./helpers { flip, hand_card, lay, open_puzzle, play_a_round, scores, square }
+import ./helpers {
+  flip, hand_card, lay, open_duel, open_puzzle, play_a_round, save_key, scores, square,
+}
 import ./rules/opponent { Level }
-import ./rules/progress { Progress }
-import ./rules/record { Record }
 
 with test_tabs
 
@@ -360,7 +359,7 @@ test "a card's arrows point at the neighbors that it names, and its label gives 
 
 test "a save that can't be read gives a fresh game" {
   tab = open_blank_tab()
-  tab.store(:local, "cards-that-call-liar", each(`{"duel":`, `{"mode":"chess"}`))
+  tab.store(:local, save_key, each(`{"duel":`, `{"mode":"chess"}`))
   tab.visit("/")
   lay(tab, 1, "D3")
   expect scores(tab) == "1-0"
@@ -381,10 +380,7 @@ test "no run of clicks and keys breaks the page" {
 }
 
 test "the Gossip spends both flips at once, and your cards are then said to be safe" {
-  tab = open_blank_tab()
-  duel = Record { setup: :duel(5, :blue, Level.gossip) }
-  tab.store(:local, "cards-that-call-liar", json.encode(Progress { duel }))
-  tab.visit("/")
+  tab = open_duel(Level.gossip)
   lay(tab, 1, "D3")
   wait(1.5s)
   expect tab.has_text(css(".headline"), "It has flipped D3!")

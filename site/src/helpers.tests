@@ -1,6 +1,12 @@
 // Steps that the page's tests share.
-import test_tabs { BrowserTab, css, open_tab, wait }
+import json
+import test_tabs { BrowserTab, css, open_blank_tab, open_tab, wait }
+import ./rules/opponent { Level }
+import ./rules/progress { Progress }
+import ./rules/record { Record }
 import ./rules/squares { square_named }
+
+pub const save_key = "cards-that-call-liar"
 
 // A square, or what matches `part` inside it.
 pub fn square(name: Str, part: Str = "") -> Text { css("#square-{square_named(name)} {part}") }
@@ -20,6 +26,15 @@ pub fn flip(tab: BrowserTab, name: Str) {
 
 // Blue's score and then Gold's.
 pub fn scores(tab: BrowserTab) -> Text { tab.texts(css(".score")).reversed().join("-") }
+
+// The first deal, against the given opponent, or else against a friend.
+pub fn open_duel(rival: Level?) -> BrowserTab {
+  tab = open_blank_tab()
+  duel = Record { setup: :duel(5, :blue, rival) }
+  tab.store(:local, save_key, json.encode(Progress { duel }))
+  tab.visit("/")
+  tab
+}
 
 pub fn open_puzzle(number: Int) -> BrowserTab {
   tab = open_tab("/")
