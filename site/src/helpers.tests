@@ -27,10 +27,10 @@ pub fn flip(tab: BrowserTab, name: Str) {
 // Blue's score and then Gold's.
 pub fn scores(tab: BrowserTab) -> Text { tab.texts(css(".score")).reversed().join("-") }
 
-// The first deal, against the given opponent, or else against a friend.
-pub fn open_duel(rival: Level?) -> BrowserTab {
+// A duel against the given opponent, or else against a friend. Seed 5 gives the first deal.
+pub fn open_duel(rival: Level?, seed: u32 = 5) -> BrowserTab {
   tab = open_blank_tab()
-  duel = Record { setup: :duel(5, :blue, rival) }
+  duel = Record { setup: :duel(seed, :blue, rival) }
   tab.store(:local, save_key, json.encode(Progress { duel }))
   tab.visit("/")
   tab

@@ -1,0 +1,48 @@
+import json
+import test_tabs { BrowserTab, css, open_tab }
+import ../helpers { open_duel, play_a_round, save_key }
+
+with test_tabs
+
+fn saved_duel(tab: BrowserTab) -> Record {
+  text = tab.stored(:local, save_key) else panic("nothing was saved")
+  (json.try_decode<Progress>(text) else panic("the save can't be read")).duel
+}
+
+// Whether `level` would have made each of Gold's moves.
+fn plays_like(duel: Record, level: Level) -> Bool {
+  var past = Record { setup: duel.setup }
+  for move in duel.moves {
+    position = past.game()
+    seed = past.moves.sum(earlier => earlier.square())
+    if position.player == :gold and choose(position, level, seed).move != move { return false }
+    past = past.after(move)
+  }
+
+  true
+}
+
+test "the opponent that's picked in the dialog is the one that's dealt in" {
+  (title, rival) = each(
+    ("The Gossip", some(Level.gossip)),
+    ("The Skeptic", some(Level.skeptic)),
+    ("The Inquisitor", some(Level.inquisitor)),
+    ("A friend", none),
+  )
+  tab = open_tab("/")
+  tab.click("New game")
+  tab.click(css(".rival b", text: title))
+  tab.click("Deal")
+  expect saved_duel(tab).setup is :duel(_, :blue, dealt) and dealt == rival
+}
+
+test "the page makes the moves of the chosen opponent, where neither of the others would" {
+  set_time_limit(120s)
+  chosen = each(Level.gossip, Level.skeptic, Level.inquisitor)
+
+  // The first deal wouldn't do, since the Skeptic and the Inquisitor happen to play it alike.
+  tab = open_duel(chosen, seed: 7)
+  for _ in 0..11 { play_a_round(tab) }
+  duel = saved_duel(tab)
+  expect Level.all.filter(level => plays_like(duel, level)) == [chosen]
+}
