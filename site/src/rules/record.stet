@@ -5,7 +5,7 @@ import ./cards { Player }
 import ./cascades { Change, changes }
 import ./deal { deal }
 import ./game { Game, Move }
-import ./opponent { Level }
+import ./opponent { Level, choose }
 import ./puzzles { PuzzleIndex, puzzles }
 import ./statements { Verdict }
 
@@ -50,6 +50,25 @@ pub fn Record.game(self) -> Game {
 }
 
 pub fn Record.after(self, move: Move) -> Record { Record { setup: @setup, moves: @moves + [move] } }
+
+// The move that the page makes now, if it's the page's turn.
+pub fn Record.page_move(self) -> Move? {
+  // It never moves for a person, and otherwise plays as the opponent that the game was dealt with.
+  claim if @setup is :duel(_, _, some(chosen))
+      and @game().player == :gold
+      and not @game().is_over() {
+    any seed: Int { result == choose(@game(), chosen, seed).move }
+  } else {
+    result is none
+  }
+
+  level = try @setup.rival()
+  game = @game()
+  if game.is_over() or @setup.is_person(game.player) { return none }
+
+  // It always answers the same moves in the same way, so two tabs can't disagree.
+  choose(game, level, @moves.sum(move => move.square())).move
+}
 
 // `verdict` is what the card that was laid or flipped came out as.
 pub data Event {

@@ -2,7 +2,7 @@
 import storage
 import ../rules/cards { Player }
 import ../rules/game { Move }
-import ../rules/opponent { Level, choose }
+import ../rules/opponent { Level }
 import ../rules/progress { Mode, Progress }
 import ../rules/puzzles { PuzzleIndex }
 import ../rules/record { Record, Setup }
@@ -67,11 +67,8 @@ task play_for_the_page {
   run while not @is_persons_turn and not @game.is_over()
   restart on @record
 
-  level = @setup.rival() else return
   await sleep(pause + cascade_step * @last_cascade.size)
-
-  // It always answers the same moves in the same way, so two tabs can't disagree.
-  plan = choose(@game, level, @record.moves.sum(move => move.square()))
+  move = @record.page_move() else return
   selection.stop_checking()
-  go_to(@record.after(plan.move))
+  go_to(@record.after(move))
 }

@@ -1,6 +1,7 @@
 import json
 import test_tabs { BrowserTab, css, open_tab }
 import ../helpers { open_duel, play_a_round, save_key }
+import ../rules/opponent { choose }
 
 with test_tabs
 
