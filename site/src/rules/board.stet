@@ -1,6 +1,6 @@
 // A board, which always comes with its verdicts.
 import ./cards { Cell, Laid, Player }
-import ./squares { Square, all_squares }
+import ./squares { Square, all_squares, square_count }
 import ./statements { Verdict }
 import ./theorems { verdicts_survive }
 import ./truth { Cells, Ruling, is_sound, settle }
@@ -40,7 +40,46 @@ pub fn Board.score(self, player: Player) -> Size {
   @count(player, :truthful)
 }
 
-pub fn Board.lead(self, player: Player) -> Int { Int(@score(player)) - @score(player.other()) }
+// The opponent's search and its spec both judge a board by this, so it has a spec of its own.
+pub fn Board.lead(self, player: Player) -> Int {
+  claim result == all_squares.sum(square => worth(@cells[square], @ruling.verdicts[square], player))
+  claim -square_count <= result <= square_count
+
+  Int(@score(player)) - @score(player.other())
+}
+
+// A true card counts for its owner and against the other player. Nothing else counts at all.
+spec fn worth(cell: Cell, verdict: Verdict, player: Player) -> Int {
+  match (cell, verdict) {
+    (:card(laid), :truthful) => if laid.owner == player { 1 } else { -1 }
+    else => 0
+  }
+}
+
+spec fn has_true_card(board: Board, square: Square, owner: Player) -> Bool {
+  board.cells[square] is :card(laid)
+    and laid.owner == owner
+    and board.ruling.verdicts[square] == :truthful
+}
+
+// No number of lies, circles or cards that are still waiting makes a board look better or worse.
+pub proof fn only_true_cards_count(one: Board, other: Board, player: Player) {
+  require every square: Square {
+    every owner: Player {
+      has_true_card(one, square, owner) == has_true_card(other, square, owner)
+    }
+  }
+
+  claim one.lead(player) == other.lead(player)
+
+  prove every square: Square {
+    worth(one.cells[square], one.ruling.verdicts[square], player)
+      == worth(other.cells[square], other.ruling.verdicts[square], player)
+  } by {
+    prove has_true_card(one, square, :blue) == has_true_card(other, square, :blue)
+    prove has_true_card(one, square, :gold) == has_true_card(other, square, :gold)
+  }
+}
 
 pub fn Board.with_card(self, square: Square, laid: Laid) -> Board {
   require @is_empty_at(square)

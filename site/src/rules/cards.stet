@@ -6,6 +6,8 @@ pub type Player = blue | gold
 Player is Json
 
 pub fn Player.other(self) -> Player {
+  claim result != self
+
   if self == :blue { :gold } else { :blue }
 }
 

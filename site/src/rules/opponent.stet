@@ -16,6 +16,11 @@ pub table Level | title: Str       | turns: Size | patience: Int {
 
 Level is Json
 
+// Only the Inquisitor looks past its own turn, and then just to the end of the other player's.
+claim every level: Level {
+  level.turns == if level == :inquisitor { 2 } else { 1 }
+}
+
 // `lead` is what the move makes sure of, as far ahead as the search looked.
 pub data Plan { move: Move, lead: Int }
 
@@ -30,8 +35,15 @@ pub fn choose(game: Game, level: Level, seed: Int) -> Plan {
 
   // Nor would any flip, unless it's keeping its flips because none gains enough yet.
   claim every rival in game.flips() {
-    forgone = if result.move is :flip(_) { 0 } else { flip_price(game, level) - 1 }
+    forgone = if result.move is :flip(_) { 0 } else { least_gain(game, level) - 1 }
     is_capped(game, rival, result.lead + forgone, level.turns)
+  }
+
+  // A flip is never wasted: it beats every card that could be laid without it, by that much.
+  claim if result.move is :flip(_) {
+    every rival in game.lays() {
+      is_capped(game, rival, result.lead - least_gain(game, level), level.turns)
+    }
   }
 
   lay = best_plan(game, in_order_of_trial(game, game.lays(), seed), level.turns)
@@ -39,6 +51,11 @@ pub fn choose(game: Game, level: Level, seed: Int) -> Plan {
   if flips.is_empty() { return lay }
   flip = best_plan(game, flips, level.turns)
   if flip.lead - lay.lead >= flip_price(game, level) { flip } else { lay }
+}
+
+// What a flip has to gain to be worth spending, by the rules in README.md.
+spec fn least_gain(game: Game, level: Level) -> Int {
+  if level == :gossip or game.is_last_call_for_flips() { 1 } else { 3 }
 }
 
 // A flip that's never used is worth nothing, so in its last turns any gain will do.

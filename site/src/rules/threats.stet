@@ -63,7 +63,12 @@ fn victims_of(board: Board, square: Square, player: Player) -> List<Square> {
 
   proof each_square_is_listed_once()
   after = board.with_flip(square)
-  all_squares.filter(card => scores(board, card, player) and not scores(after, card, player))
+  victims =
+    all_squares.filter(card => scores(board, card, player) and not scores(after, card, player))
+
+  // This names the card that `would_hurt` asks for, which the prover is slow to find.
+  prove victims.is_empty() or would_discredit(board, square, victims[0], player)
+  victims
 }
 
 fn scores(board: Board, square: Square, player: Player) -> Bool {
