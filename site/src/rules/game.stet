@@ -2,7 +2,7 @@
 // card laid.
 import json { Json }
 import ./board { Board }
-import ./cards { Card, Laid, Player }
+import ./cards { Card, Cell, Laid, Player }
 import ./squares { Square, all_squares }
 
 pub const flips_each = 2
@@ -64,6 +64,23 @@ pub fn Game.leader(self) -> Player? {
 }
 
 pub fn Game.allows(self, move: Move) -> Bool {
+  spec can_move = @seat(@player).hand.size > 0 and @board.cells.has(:empty)
+
+  // Any card in the hand may go on any empty square.
+  claim if move is :lay(slot, square) {
+    result == (slot < @seat(@player).hand.size and @board.cells[square] is :empty)
+  }
+
+  // Anyone's card may be flipped, but there's one flip to a turn, and one to a card.
+  claim if move is :flip(square) {
+    result
+      == (can_move
+        and @seat(@player).flips_left > 0
+        and not @has_flipped
+        and @board.cells[square] is :card(laid)
+        and not laid.is_flipped)
+  }
+
   if @is_over() { return false }
   seat = @seat(@player)
   match move {
@@ -111,6 +128,25 @@ pub fn Game.after(self, move: Move) -> Game {
   require @allows(move)
   claim never panics
   claim result.board == @board_after(move)
+
+  // A flip keeps the turn. Laying a card ends it, and the other player is next if they have a card.
+  claim result.has_flipped == (move is :flip(_))
+  claim (result.player != @player) == (move is :lay(_, _) and @seat(@player.other()).hand.size > 0)
+
+  // Only the move's own square changes. The chosen card is laid face up, or the one there is
+  // turned.
+  claim every square: Square {
+    square == move.square() or result.board.cells[square] == @board.cells[square]
+  }
+
+  claim match move {
+    :lay(slot, square) => result.board.cells[square]
+      == Cell.card(Laid { owner: @player, card: @seat(@player).hand[slot], is_flipped: false })
+    :flip(square) => @board.cells[square] is :card(laid)
+      and result.board.cells[square] == Cell.card(Laid { ..laid, is_flipped: true })
+  }
+
+  claim result.empty_count() == @empty_count() - Int(move is :lay(_, _))
 
   // Each flip is paid for by whoever makes it, and nobody ever gets one back.
   claim result.seat(@player).flips_left == @seat(@player).flips_left - Int(move is :flip(_))
