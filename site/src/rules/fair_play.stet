@@ -44,3 +44,40 @@ pub proof fn nobody_flips_three(games: [Game], moves: [Move], player: Player, pl
 
   if played > 0 { nobody_flips_three(games, moves, player, played - 1) }
 }
+
+// Each player has a card for each of their turns, and three more, so they always choose from four.
+// It's true of every deal.
+pub spec fn has_enough_cards(game: Game) -> Bool {
+  every player: Player {
+    seat = game.seat(player)
+    turns_left = (game.empty_count() + Int(player == game.player)) / 2
+    seat.hand.size + seat.pile.size >= turns_left + 3
+      and (seat.hand.size == 4 or seat.pile.is_empty())
+  }
+}
+
+// In a duel nobody misses a turn, or has a short hand, and the game lasts until the board is full.
+pub proof fn turns_alternate(games: [Game], moves: [Move], played: Size) {
+  require is_played_out(games, moves), has_enough_cards(games[0]), played <= moves.size
+
+  spec now = games[played]
+  spec laid = moves[..played].count(move => move is :lay(_, _))
+  claim (now.player == games[0].player) == (laid % 2 == 0)
+  claim now.empty_count() == games[0].empty_count() - laid
+  claim now.is_over() == (now.empty_count() == 0)
+  claim now.is_over() or now.seat(now.player).hand.size == 4
+  claim has_enough_cards(now)
+
+  decreases played
+
+  if played > 0 {
+    turns_alternate(games, moves, played - 1)
+    cards_hold_out(games[played - 1], moves[played - 1])
+  }
+}
+
+proof fn cards_hold_out(game: Game, move: Move) {
+  require has_enough_cards(game), game.allows(move)
+  claim has_enough_cards(game.after(move))
+  claim (game.after(move).player != game.player) == (move is :lay(_, _))
+}

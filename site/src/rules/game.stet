@@ -152,6 +152,16 @@ pub fn Game.after(self, move: Move) -> Game {
   claim result.seat(@player).flips_left == @seat(@player).flips_left - Int(move is :flip(_))
   claim result.seat(@player.other()) == @seat(@player.other())
 
+  // The card that's laid leaves the hand, and the top of the pile takes its place.
+  spec before = @seat(@player)
+  spec now = result.seat(@player)
+  claim match (move, before.pile.last()) {
+    (:flip(_), _) => now.hand == before.hand and now.pile == before.pile
+    (:lay(slot, _), some(drawn)) =>
+      now.hand == before.hand.with_item_at(slot, drawn) and now.pile + [drawn] == before.pile
+    (:lay(slot, _), none) => now.hand == before.hand.without(slot) and now.pile.is_empty()
+  }
+
   // No move changes a stone, takes a card away or gives it to the other player.
   claim every square: Square {
     match @board.cells[square] {
