@@ -1,6 +1,8 @@
 // What holds over a whole game, however it's played. None of this runs: it's all proved.
 import ./cards { Player }
 import ./game { Game, Move }
+import ./squares { Square }
+import ./threats { may_yet_flip }
 
 // `games` has the position before each of the moves, and then the one after the last.
 spec fn is_played_out(games: [Game], moves: [Move]) -> Bool {
@@ -80,4 +82,31 @@ proof fn cards_hold_out(game: Game, move: Move) {
   require has_enough_cards(game), game.allows(move)
   claim has_enough_cards(game.after(move))
   claim (game.after(move).player != game.player) == (move is :lay(_, _))
+}
+
+// The page says that someone "can't flip again, so your true cards are safe". From then on they
+// never do flip, and a true card stays true unless the other player flips something themselves.
+pub proof fn safe_cards_are_safe(
+  games: [Game],
+  moves: [Move],
+  attacker: Player,
+  card: Square,
+  played: Size,
+) {
+  require is_played_out(games, moves), has_enough_cards(games[0]), played <= moves.size
+  require not may_yet_flip(games[0], attacker)
+  claim flips_made(games, moves, attacker, played) == 0
+    and not may_yet_flip(games[played], attacker)
+  claim if games[0].board.verdict(card) == :truthful
+      and flips_made(games, moves, attacker.other(), played) == 0 {
+    games[played].board.verdict(card) == :truthful
+  }
+
+  decreases played
+
+  if played > 0 {
+    safe_cards_are_safe(games, moves, attacker, card, played - 1)
+    turns_alternate(games, moves, played - 1)
+    cards_hold_out(games[played - 1], moves[played - 1])
+  }
 }
