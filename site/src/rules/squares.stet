@@ -22,6 +22,14 @@ pub fn row(square: Square) -> Int { square / board_width }
 
 // Returns none at the edge of the board.
 pub fn neighbor(square: Square, side: Side) -> Square? {
+  spec x = square % 5 + Int(side == :right) - Int(side == :left)
+  spec y = square / 5 + Int(side == :below) - Int(side == :above)
+  claim if 0 <= x < 5 and 0 <= y < 5 {
+    result is some(other) and other == y * 5 + x
+  } else {
+    result is none
+  }
+
   match side {
     :above if row(square) > 0 => square - board_width
     :below if row(square) < board_width - 1 => square + board_width

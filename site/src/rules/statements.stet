@@ -20,8 +20,49 @@ pub type Statement =
   | agree(Pair)
   | disagree(Pair)
 
+spec fn is_about(statement: Statement, side: Side) -> Bool {
+  match statement {
+    :one(named, _) => side == named
+    :both(pair, _) | :either(pair, _) | :agree(pair) | :disagree(pair) =>
+      (pair == :beside) == (side is :left | :right)
+  }
+}
+
+// What a statement means in everyday logic, where each neighbor is plainly true or false.
+spec fn is_so(statement: Statement, first: Bool, second: Bool) -> Bool {
+  true_count = Int(first) + Int(second)
+  match statement {
+    :one(_, stance) => first == (stance == :vouches)
+    :both(_, :vouches) => true_count == 2
+    :both(_, :accuses) => true_count == 0
+    :either(_, :vouches) => true_count > 0
+    :either(_, :accuses) => true_count < 2
+    :agree(_) => true_count != 1
+    :disagree(_) => true_count == 1
+  }
+}
+
+spec fn could_be(verdict: Verdict, is_true: Bool) -> Bool {
+  verdict == :undecided or is_true == (verdict == :truthful)
+}
+
+// The statement has this outcome, however its undecided neighbors might turn out.
+spec fn is_forced(statement: Statement, first: Verdict, second: Verdict, outcome: Bool) -> Bool {
+  every one in [true, false] {
+    every other in [true, false] {
+      if could_be(first, one) and could_be(second, other) {
+        is_so(statement, one, other) == outcome
+      }
+    }
+  }
+}
+
 // The sides that a statement is about. One that's about a single side gives it twice.
 pub fn Statement.sides(self) -> (Side, Side) {
+  claim every side: Side {
+    (side == result.0 or side == result.1) == is_about(self, side)
+  }
+
   match self {
     :one(side, _) => (side, side)
     :both(pair, _) | :either(pair, _) | :agree(pair) | :disagree(pair) => if pair == :beside {
@@ -36,6 +77,8 @@ pub fn Statement.sides(self) -> (Side, Side) {
 pub fn Statement.judge(self, first: Verdict, second: Verdict) -> Verdict {
   claim if first == :undecided and second == :undecided { result == :undecided }
   claim if first != :undecided and second != :undecided { result != :undecided }
+  claim (result == :truthful) == is_forced(self, first, second, true)
+  claim (result == :lying) == is_forced(self, first, second, false)
 
   match self {
     :one(_, stance) => stance.judge(first)

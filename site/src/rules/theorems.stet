@@ -1,5 +1,6 @@
 // What follows from the way that truth spreads. None of this runs: it's all proved.
-import ./squares { Square, neighbor, square_count }
+import ./cards { Laid }
+import ./squares { Side, Square, neighbor, square_count }
 import ./statements { Verdict }
 import ./truth { Cells, Ruling, is_sound, judge, settle }
 
@@ -10,6 +11,35 @@ pub proof fn order_never_matters(cells: Cells, one: [Square], other: [Square]) {
 
   verdicts_survive(cells, settle(cells, one), cells, settle(cells, other))
   verdicts_survive(cells, settle(cells, other), cells, settle(cells, one))
+}
+
+// A stone is just what it says, whatever the cards say, and an empty square is never decided.
+pub proof fn facts_are_fixed(cells: Cells, ruling: Ruling, square: Square) {
+  require is_sound(cells, ruling)
+  claim if cells[square] is :stone(true) { ruling.verdicts[square] == :truthful }
+  claim if cells[square] is :stone(false) { ruling.verdicts[square] == :lying }
+  claim if cells[square] is :empty { ruling.verdicts[square] == :undecided }
+}
+
+// A card is judged by the side that's up, and the edge of the board is neither true nor false.
+pub proof fn cards_are_judged_by_their_faces(
+  cells: Cells,
+  ruling: Ruling,
+  square: Square,
+  laid: Laid,
+) {
+  require is_sound(cells, ruling), cells[square] == :card(laid)
+
+  spec face = if laid.is_flipped { laid.card.back } else { laid.card.front }
+  claim ruling.verdicts[square] == face.judge(
+    verdict_on(ruling, square, face.sides().0),
+    verdict_on(ruling, square, face.sides().1),
+  )
+}
+
+spec fn verdict_on(ruling: Ruling, square: Square, side: Side) -> Verdict {
+  other = neighbor(square, side) else return :undecided
+  ruling.verdicts[other]
 }
 
 // The second board has all that the first has, and perhaps more.
