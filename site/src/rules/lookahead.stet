@@ -2,6 +2,7 @@
 // runs. A board is judged by `Board.lead`, which counts true cards, and by nothing else.
 import ./cards { Player }
 import ./game { Game, Move }
+import ./squares { square_count }
 
 // Once `move` is made, `player` can be sure of leading by `lead` when `turns` turns have ended.
 pub spec fn is_sure_of(game: Game, move: Move, player: Player, lead: Int, turns: Int) -> Bool {
@@ -55,5 +56,35 @@ pub proof fn less_is_easier(
     }
   } by {
     less_is_easier(next, reply, player, less, more, turns_left)
+  }
+}
+
+// A game never gets stuck: until it's over, there's a card to lay.
+pub proof fn there_is_a_card_to_lay(game: Game) {
+  require not game.is_over()
+  claim any move: Move { move is :lay(_, _) and game.allows(move) }
+
+  if game.board.cells.find_where(cell => cell is :empty) is some(square) {
+    prove game.allows(:lay(0, square))
+  }
+}
+
+// A lead can't be larger than the board, which is why the search for the best one comes to an end.
+pub proof fn leads_are_bounded(game: Game, move: Move, player: Player, lead: Int, turns: Int) {
+  require game.allows(move)
+  claim if lead <= -square_count { is_sure_of(game, move, player, lead, turns) }
+  claim if lead > square_count { not is_sure_of(game, move, player, lead, turns) }
+  decreases (max(turns, 0), Int(not game.has_flipped))
+
+  next = game.after(move)
+  turns_left = turns - Int(move is :lay(_, _))
+  if turns_left <= 0 or next.is_over() { return }
+  there_is_a_card_to_lay(next)
+  prove every reply: Move {
+    if next.allows(reply) and (lead <= -square_count or lead > square_count) {
+      is_sure_of(next, reply, player, lead, turns_left) == (lead < 0)
+    }
+  } by {
+    leads_are_bounded(next, reply, player, lead, turns_left)
   }
 }

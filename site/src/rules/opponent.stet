@@ -4,7 +4,10 @@ import json { Json }
 import random
 import ./cards { Player }
 import ./game { Game, Move }
-import ./lookahead { is_capped, is_sure_of, less_is_easier }
+import ./lookahead {
+  is_capped, is_sure_of, leads_are_bounded, less_is_easier, there_is_a_card_to_lay,
+}
+import ./squares { square_count }
 
 // `turns` is how far ahead it looks, and `patience` is how many points a flip has to gain before
 // it will spend one early.
@@ -27,6 +30,8 @@ pub data Plan { move: Move, lead: Int }
 // The seed only chooses among moves that are equally good.
 pub fn choose(game: Game, level: Level, seed: Int) -> Plan {
   require not game.is_over()
+  claim terminates
+  claim never panics except ["deep recursion"]
   claim game.allows(result.move)
   claim is_sure_of(game, result.move, game.player, result.lead, level.turns)
 
@@ -46,6 +51,7 @@ pub fn choose(game: Game, level: Level, seed: Int) -> Plan {
     }
   }
 
+  proof there_is_a_card_to_lay(game)
   lay = best_plan(game, in_order_of_trial(game, game.lays(), seed), level.turns)
   flips = in_order_of_trial(game, game.flips(), seed)
   if flips.is_empty() { return lay }
@@ -65,6 +71,7 @@ fn flip_price(game: Game, level: Level) -> Int {
 
 // A tie goes to the move that's tried first, so those that score at once are put ahead.
 fn in_order_of_trial(game: Game, moves: [Move], seed: Int) -> List<Move> {
+  proved require every move in moves { game.allows(move) }
   claim is_permutation(result, moves)
 
   var ordered: List<Move> = moves, rng = random.new(seed)
@@ -81,12 +88,21 @@ fn best_plan(game: Game, moves: [Move], turns: Size) -> Plan {
 
   player = game.player
   var best = Plan { move: moves[0], lead: game.board.lead(player) }
-  while not secures(game, best.move, player, best.lead, turns) { best.lead -= 1 }
+  while not secures(game, best.move, player, best.lead, turns) {
+    decreases best.lead + square_count
+
+    proof leads_are_bounded(game, best.move, player, best.lead, turns)
+    best.lead -= 1
+  }
+
   for at, move in moves {
     // No move that has been tried does better than the best so far.
     invariant every rival in moves[..at] { is_capped(game, rival, best.lead, turns) }
 
     while secures(game, move, player, best.lead + 1, turns) {
+      decreases square_count - best.lead
+
+      proof leads_are_bounded(game, move, player, best.lead + 1, turns)
       best = Plan { move, lead: best.lead + 1 }
     }
 
