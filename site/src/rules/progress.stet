@@ -34,6 +34,14 @@ pub fn Progress.open(edit self, record: Record) {
   claim if record.setup is :puzzle(_) { @duel == old @duel } else { @puzzle == old @puzzle }
   claim every index in old @solved { @solved.has(index) }
 
+  // A puzzle is solved by finishing it ahead, and in no other way.
+  spec is_won =
+    record.game().is_over() and record.game().board.score(:blue) > record.game().board.score(:gold)
+  claim every index: Int {
+    (old @solved).has(index)
+      or @solved.has(index) == (record.setup is :puzzle(played) and played == index and is_won)
+  }
+
   if record.setup is :puzzle(index) {
     @mode = :puzzles
     @puzzle = record
