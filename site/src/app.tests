@@ -216,6 +216,36 @@ test "two friends take turns, and the page stays out of it" {
   expect tab.texts(css(".history b")) == ["Gold", "Blue"]
 }
 
+test "each friend plays from their own hand, and has their own tally" {
+  tab = open_duel(none)
+  lay(tab, 1, "B5")
+  expect tab.texts(css(".gold .own .sentence")) == [
+    "The card below is true",
+    "The card on my right is true",
+    "A card above or below is false",
+    "The cards beside me disagree",
+  ]
+  expect tab.count(css(".blue .slot:disabled")) == 4
+
+  tab.click(hand_card(1))
+  tab.hover(square("D1"))
+  expect tab.texts(css(".phantom .gold .sentence")) == ["The card below is true"]
+  tab.click(square("A1"))
+  expect tab.texts(css(".blue .tally")) == ["1 false · 0 undecided"]
+  expect tab.texts(css(".gold .tally")) == ["0 false · 1 undecided"]
+}
+
+test "between friends, Undo takes back just the last move, whoever made it" {
+  tab = open_duel(none)
+  lay(tab, 1, "D3")
+  flip(tab, "D3")
+  lay(tab, 1, "D1")
+  for earlier in ["Gold Blue", "Blue", ""] {
+    tab.click("Undo")
+    expect tab.texts(css(".history b")).join(" ") == earlier
+  }
+}
+
 test "a puzzle counts as solved only when it's won, and stays solved" {
   tab = open_puzzle(3)
   lay(tab, 1, "E4")

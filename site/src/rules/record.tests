@@ -22,3 +22,20 @@ test "the changes in a game's events add up to its score" (choices: [u8; 22], pl
   gained = own.sum(change => Int(change.to == :truthful) - Int(change.from == :truthful))
   expect gained == record.game().board.score(player)
 }
+
+test "Undo goes back to a person's last move, and never further" (
+  seed: u32,
+  opener: Player,
+  rival: Level?,
+  choices: [u8; 12],
+) {
+  var record = Record { setup: :duel(seed, opener, rival) }
+  var last_chance: Record? = none
+  for choice in choices {
+    game = record.game()
+    if game.player == :blue or rival is none { last_chance = record }
+    moves = game.moves()
+    record = record.after(moves[choice % moves.size])
+    expect record.taken_back() == last_chance
+  }
+}

@@ -34,7 +34,14 @@ test "the opponent that's picked in the dialog is the one that's dealt in" {
   tab.click("New game")
   tab.click(css(".rival b", text: title))
   tab.click("Deal")
-  expect saved_duel(tab).setup is :duel(_, :blue, dealt) and dealt == rival
+  first = saved_duel(tab).setup
+  expect first is :duel(_, :blue, dealt) and dealt == rival
+
+  // A rematch is a new deal against the same opponent.
+  tab.click("New game")
+  tab.click("Deal")
+  second = saved_duel(tab).setup
+  expect second != first and second.rival() == rival
 }
 
 test "the page makes the moves of the chosen opponent, where neither of the others would" {
