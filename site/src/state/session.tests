@@ -1,6 +1,6 @@
 import json
-import test_tabs { BrowserTab, css, open_tab }
-import ../helpers { open_duel, play_a_round, save_key }
+import test_tabs { BrowserTab, css, open_tab, wait }
+import ../helpers { lay, open_duel, play_a_round, save_key }
 import ../rules/opponent { choose }
 
 with test_tabs
@@ -53,4 +53,21 @@ test "the page makes the moves of the chosen opponent, where neither of the othe
   for _ in 0..11 { play_a_round(tab) }
   duel = saved_duel(tab)
   expect Level.all.filter(level => plays_like(duel, level)) == [chosen]
+}
+
+test "a tab that has missed another's new game catches up, and doesn't save over it" {
+  act = each("lay", "undo", "let the page answer")
+  tab = open_duel(if act == "lay" { none } else { Level.skeptic })
+  lay(tab, 1, "D3")
+
+  newer = Record { setup: :duel(7, :gold, none), moves: [:lay(0, 0), :lay(0, 4), :lay(0, 24)] }
+  tab.store(:local, save_key, json.encode(Progress { duel: newer }), is_heard: false)
+  match act {
+    "lay" => lay(tab, 1, "D1")
+    "undo" => tab.click("Undo")
+    else => wait(1m)
+  }
+
+  expect saved_duel(tab) == newer
+  expect tab.texts(css(".square:has(.laid) .name")) == ["A1", "E1", "E5"]
 }
