@@ -1,6 +1,6 @@
 // The first deal has true stones on D2 and D4, and a false one on B4. Blue opens, and holds "above
 // is true", "above is false", "right is false" and "below is true".
-import test_tabs { BrowserTab, css, open_blank_tab, open_tab, wait }
+import test_tabs { BrowserTab, becomes_true, css, open_blank_tab, open_tab, wait }
 import ./helpers {
   flip, hand_card, lay, open_duel, open_puzzle, play_a_round, save_key, scores, square,
 }
@@ -133,6 +133,15 @@ test "a flip does just what its preview said" {
   expect tab.texts(css(".square:has(.shout) .name")) == ["A4", "A5"]
   expect tab.texts(css(".square:has(.lock) .name")) == ["A4"]
   expect tab.texts(css(".flips")) == ["2 flips left", "1 flip left"]
+}
+
+test "a flip's preview goes when the pointer leaves its button" {
+  tab = open_with_a_chain()
+  tab.click(square("A4"))
+  tab.hover("Flip A4")
+  expect tab.count(css(".omen")) == 2
+  tab.hover("Rules")
+  expect tab.count(css(".omen")) == 0
 }
 
 fn obstacle_at(tab: BrowserTab, name: Str) -> List<Text> {
@@ -280,6 +289,17 @@ test "a draw doesn't solve a puzzle" {
   expect tab.count(css(".solved")) == 0 and tab.is_visible("Try again")
 }
 
+test "winning the last puzzle leads back to the duel" {
+  tab = open_puzzle(9)
+  flip(tab, "A2")
+  lay(tab, 1, "D4")
+  flip(tab, "B4")
+  for name in ["A1", "E4"] { lay(tab, 1, name) }
+  expect tab.texts(css(".solved")) == ["9"]
+  tab.click("Back to the duel")
+  expect tab.texts(css(".seat h2")) == ["The Skeptic", "You"]
+}
+
 test "a duel waits while a puzzle is open, even in the middle of the page's turn" {
   tab = open_tab("/")
   lay(tab, 1, "D3")
@@ -307,6 +327,17 @@ test "checking again wipes the verdicts, and finds the same ones in a new order"
   }
 
   expect orders.size == 2
+}
+
+test "a recheck shows truth spreading outward, so no card is decided before its reason" {
+  tab = open_puzzle(4)
+  row = ["A4", "A5", "B5", "C5", "D5", "E5"]
+  tab.click("Check again")
+  for reached in 1..=row.size {
+    order = "In a shuffled order: {row[..reached].join(", ")}"
+    expect becomes_true(1s, () => tab.is_visible(order))
+    expect tab.count(css(".board .face[data-verdict=true]")) == reached - 1
+  }
 }
 
 test "the page's move ends a recheck, so that its card isn't left without a verdict" {
@@ -341,6 +372,14 @@ test "a turn can be played, and undone, from the keyboard" {
   expect scores(tab) == "0-2"
 }
 
+test "each arrow key moves one square its own way" {
+  (key, name) = each(("up", "C2"), ("right", "D3"), ("down", "C4"), ("left", "B3"))
+  tab = open_tab("/")
+  tab.focus(square("C3"))
+  tab.press(key)
+  expect tab.is_focused(square(name))
+}
+
 test "keys that are pressed while the rules are open don't reach the game" {
   tab = open_with_a_chain()
   tab.click("Rules")
@@ -356,6 +395,13 @@ test "someone who has kept both flips is warned in their last two turns" {
     expect tab.has_text(css(".headline"), "or lose it") == (turn >= 10)
     play_a_round(tab)
   }
+}
+
+test "in a puzzle, the warning comes once there are no more cards than flips" {
+  tab = open_puzzle(8)
+  expect not tab.has_text(css(".headline"), "or lose it")
+  lay(tab, 1, "A5")
+  expect tab.has_text(css(".headline"), "or lose it")
 }
 
 test "on a phone the board and the hand are both in sight, and a card is laid by two taps" {
@@ -385,6 +431,21 @@ test "a card's arrows point at the neighbors that it names, and its label gives 
   expect tab.attribute(square("B1", ".accuse"), "transform") == "rotate(180) translate(-15 -51)"
   expect tab.attribute(square("C4", ".vouch"), "transform") == "rotate(90) translate(-15 -51)"
   expect tab.name_of(square("C4")) == "C4: Gold said “The card on my right is true”, which is true"
+}
+
+test "a card that says its neighbors disagree has other arrows than one that says they agree" {
+  tab = open_puzzle(8)
+  expect (tab.count(square("D5", ".contrast")), tab.count(square("D5", ".equate"))) == (2, 0)
+  flip(tab, "D5")
+  expect (tab.count(square("D5", ".contrast")), tab.count(square("D5", ".equate"))) == (0, 2)
+}
+
+test "each stone shows the fact that it is" {
+  tab = open_tab("/")
+  for (name, word) in [("D2", "true"), ("B4", "false"), ("D4", "true")] {
+    expect tab.texts(square(name, ".stone[data-verdict={word}] b")) == [word]
+    expect tab.name_of(square(name)) == "{name}: a fixed fact, {word}"
+  }
 }
 
 test "a save that can't be read gives a fresh game" {

@@ -1,5 +1,6 @@
 import ../rules/reasons { chain, tangled_board }
-import ../rules/squares { square_named }
+import ../rules/squares { all_squares, square_named }
+import ../rules/truth { Cells }
 
 fn explain(name: Str) -> List<Text> {
   board = tangled_board()
@@ -30,3 +31,16 @@ expect explain("E3") == [
   "E2 is undecided and E4 is true, so it's undecided.",
   "E2 points off the board, so it's undecided.",
 ]
+
+test "every chain is said to end somewhere" (cells: Cells) {
+  board = Board(cells)
+  for start in all_squares {
+    if cells[start] is not :card(_) { continue }
+    summary = chain_summary(board, chain(board, start))
+    if board.verdict(start) == :undecided {
+      expect ["in a circle", "run out at", "fall off"].any(ending => summary.contains(ending))
+    } else {
+      expect summary.starts_with("Its reasons reach solid ground at ")
+    }
+  }
+}
