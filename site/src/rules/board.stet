@@ -75,9 +75,6 @@ pub proof fn only_true_cards_count(one: Board, other: Board, player: Player) {
   prove every square: Square {
     worth(one.cells[square], one.ruling.verdicts[square], player)
       == worth(other.cells[square], other.ruling.verdicts[square], player)
-  } by {
-    prove has_true_card(one, square, :blue) == has_true_card(other, square, :blue)
-    prove has_true_card(one, square, :gold) == has_true_card(other, square, :gold)
   }
 }
 

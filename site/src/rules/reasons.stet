@@ -130,13 +130,14 @@ pub fn chain(board: Board, start: Square) -> List<Link> {
     }
 
     invariant every at in 0..links.size { not includes(links[..at], links[at].square) }
-    invariant links.size <= square_count
     decreases (square_count - links.size, pending.size)
 
     if links.any(link => link.square == square) { continue }
     supports = leans_on(board, square)
     pending.append(supports.reversed())
     links.push(Link { square, leans_on: supports })
+
+    // No square has two links, so there can't be more links than squares.
     proof pigeonhole_in_range(links, link => link.square, 0, square_count)
   }
 

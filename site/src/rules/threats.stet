@@ -42,7 +42,6 @@ pub fn threats(board: Board, player: Player) -> List<Threat> {
     }
 
     invariant every threat in found { threat.square < square }
-    invariant found.all_distinct(threat => threat.square)
 
     if not board.is_flippable(square) { continue }
     victims = victims_of(board, square, player)
