@@ -24,23 +24,55 @@ It's written in Stet, whose pages are experimental, and it has only been tried i
 
 ## What's proved
 
-These hold for every board.
+The proofs are about the code in rules/. None of them says what the page draws, or what a click does.
+
+**Verdicts,** on every board:
 
 - Every card has exactly one of the three verdicts, and it's the same in whatever order the squares are checked. The checking always finishes.
+- A stone is what it says. A card is true just when the statement that's face up would hold however its undecided neighbors turned out, and false just when it would fail. The board doesn't wrap round. That a card's English matches its statement is only tested.
 - A circle never proves itself. If no card in a group can be decided from the verdicts outside it, they all stay undecided. That includes any cards that speak only of each other.
 - Laying a card never overturns a verdict.
-- The neighbors that are given as a true or false card's reasons are enough to force its verdict, and were decided before it. Only a stone has no reasons. Joining them into a chain, and explaining an undecided card, are only tested.
-- A score is the number of the player's cards that are true, with every verdict grounded and up to date.
-- Each flip uses up one of its player's two, and none is given back by a move. No move changes a stone, removes a card or changes its owner.
-- The opponent's move is legal. Within the turns that it looks ahead, no other move makes sure of a larger lead in true cards, except a flip that gains too little to be spent yet. How much is too little, and that it always arrives at a move, are only tested.
-- The search for weak spots misses no flip that would discredit one of your true cards. Their order, and the cards listed for each, are only tested.
+- A score is the number of the player's cards that are true, with every verdict grounded and up to date. The higher score wins.
+- A cascade lists just the cards whose verdicts change, with the right verdicts. Its order is only tested.
+
+**Reasons:**
+
+- The neighbors that are given as a true or false card's reasons are ones that it names, are enough to force its verdict, and were decided before it. Only a stone has no reasons. That a neighbor who wasn't needed is left out is only tested.
+- An undecided card waits on just those of the neighbors that it names that are undecided. Saying whether they end in a circle, a gap or the edge is only tested.
+- A chain begins at the square that was asked about, and has its reasons, their reasons and so on, each once, and nothing else. Their order is only tested.
+- A true or false card would have the same verdict whatever lay on the squares outside its chain.
+
+**Turns and flips:**
+
+- A deal has three stones and 22 empty squares. Each player gets the same deck, a hand of four and two flips. The shuffling, what the stones say and where they go are only tested.
+- A move is allowed just when the rules above allow it. It changes only its own square, where it lays the chosen card face up or turns over the one that's there. So no move changes a stone, removes a card or changes its owner.
+- Nobody flips twice in a turn, or more than twice in a game, and no card is flipped twice. A flip keeps the turn.
+- In a duel, the turn passes with each card that's laid, and whoever is to play has four cards to choose from. The game ends just when the board is full.
+- A puzzle is marked as solved just when you've finished it ahead, and opening another game doesn't unmark it.
+
+**The opponent:**
+
+- It judges a board by its own true cards less yours. Two boards with the same true cards look the same to it, whatever lies or circles they have.
+- It always arrives at a legal move, short of running out of stack or memory. Within the turns that rule 5 says it looks ahead, no other move makes sure of a larger lead, except a flip that it's keeping.
+- It flips just when that gains at least three points, or one for the Gossip and in its last turns. Which turns are its last is only tested.
+- The move that's worked out for the page is that of the opponent which the game was dealt with, and there's none on a person's turn. That the dialog deals in the one you picked, and that the page then makes this move, are only tested.
+
+**Weak spots:**
+
+- The search lists every flip that would discredit one of a player's true cards, once, and no harmless or locked card. Each names exactly the cards that it would cost, and those that cost the most come first. That the page shows the first three, for the right player, is only tested.
+- Once it's found that a player in a duel can't flip again, they never do. The other's true cards then stay true, unless they flip something themselves. That this is found as early as it could be is only tested.
+
+## What's checked as it runs
+
+- A game's moves are replayed against the rules whenever one is added or taken back, and when a save is read. A save that fails gives a fresh game, with no puzzles solved. The proofs about the page's move and about solved puzzles rely on this check.
 
 ## What's only tested
 
-- The proofs take for granted what each statement means, and which squares are neighbors. Tests compare those with a slow model that tries every case in everyday logic.
-- The deal, the order of turns, the limits of one flip to a turn and to a card, and the order in which a cascade is shown.
+Besides the things named above:
+
+- Replaying a saved game, the list of its moves, and Undo. One deal is written out in full, so that a change which would spoil people's saves is noticed.
 - That each puzzle can be won, and needs all of its flips.
-- All that the page shows and does: its words and drawings, Undo, saving, two tabs at once, the keyboard and a phone's screen. No test checks the animations.
+- All that the page shows and does: its words and drawings, that it shows the whole of a chain, saving, two tabs at once, the keyboard and a phone's screen. No test checks the animations.
 
 ## The code
 
@@ -48,7 +80,7 @@ It's all in site/src.
 
 | Where | What it has |
 |-|-|
-| rules/ | The game, with no vars or views. Begin with truth.stet and theorems.stet |
+| rules/ | The game, with no vars or views. Begin with truth.stet and theorems.stet. fair_play.stet has what holds over a whole game |
 | words/ | Cards, moves and reasons, in English |
 | state/ | The saved game, what the person is holding, and the shortcuts |
 | views/, app.stet | The page, with a style sheet beside each file of views |
