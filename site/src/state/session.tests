@@ -1,6 +1,6 @@
 import json
-import test_tabs { BrowserTab, css, open_tab, wait }
-import ../helpers { lay, open_duel, play_a_round, save_key }
+import test_tabs { BrowserTab, css, open_blank_tab, open_tab, wait }
+import ../helpers { lay, open_duel, play_a_round, save_key, scores }
 import ../rules/opponent { choose }
 
 with test_tabs
@@ -70,4 +70,20 @@ test "a tab that has missed another's new game catches up, and doesn't save over
 
   expect saved_duel(tab) == newer
   expect tab.texts(css(".square:has(.laid) .name")) == ["A1", "E1", "E5"]
+}
+
+test "a saved puzzle that no longer replays doesn't cost the duel, or the solved puzzles" {
+  tab = open_blank_tab()
+  duel = `{"setup":{"duel":[5,"blue","skeptic"]},"moves":[{"lay":[0,13]},{"lay":[0,3]}]}`
+  card_on_a_stone = `{"setup":{"puzzle":0},"moves":[{"lay":[0,7]}]}`
+  tab.store(
+    :local,
+    save_key,
+    `{"duel":` + duel + `,"puzzle":` + card_on_a_stone + `,"solved":[1,2]}`,
+  )
+  tab.visit("/")
+  expect scores(tab) == "1-1"
+  tab.click("Puzzles")
+  tab.reload()
+  expect tab.texts(css(".solved")) == ["2", "3"] and tab.is_disabled("Undo")
 }
