@@ -5,9 +5,9 @@ import ../rules/opponent { choose }
 
 with test_tabs
 
-fn saved_duel(tab: BrowserTab) -> Record {
+fn saved(tab: BrowserTab) -> Progress {
   text = tab.stored(:local, save_key) else panic("nothing was saved")
-  (json.try_decode<Progress>(text) else panic("the save can't be read")).duel
+  json.try_decode<Progress>(text) else panic("the save can't be read")
 }
 
 // Whether `level` would have made each of Gold's moves.
@@ -34,13 +34,13 @@ test "the opponent that's picked in the dialog is the one that's dealt in" {
   tab.click("New game")
   tab.click(css(".rival b", text: title))
   tab.click("Deal")
-  first = saved_duel(tab).setup
+  first = saved(tab).duel.setup
   expect first is :duel(_, :blue, dealt) and dealt == rival
 
   // A rematch is a new deal against the same opponent.
   tab.click("New game")
   tab.click("Deal")
-  second = saved_duel(tab).setup
+  second = saved(tab).duel.setup
   expect second != first and second.rival() == rival
 }
 
@@ -51,7 +51,7 @@ test "the page makes the moves of the chosen opponent, where neither of the othe
   // The first deal wouldn't do, since the Skeptic and the Inquisitor happen to play it alike.
   tab = open_duel(chosen, seed: 7)
   for _ in 0..11 { play_a_round(tab) }
-  duel = saved_duel(tab)
+  duel = saved(tab).duel
   expect Level.all.filter(level => plays_like(duel, level)) == [chosen]
 }
 
@@ -68,7 +68,7 @@ test "a tab that has missed another's new game catches up, and doesn't save over
     else => wait(1m)
   }
 
-  expect saved_duel(tab) == newer
+  expect saved(tab).duel == newer
   expect tab.texts(css(".square:has(.laid) .name")) == ["A1", "E1", "E5"]
 }
 
@@ -86,4 +86,49 @@ test "a saved puzzle that no longer replays doesn't cost the duel, or the solved
   tab.click("Puzzles")
   tab.reload()
   expect tab.texts(css(".solved")) == ["2", "3"] and tab.is_disabled("Undo")
+}
+
+// What a change to the game, a newer version of the page or plain damage might leave in a save.
+const unreadable_parts: List<Text> = [
+  `{"setup":{"puzzle":0},"moves":[{"flip":0}]}`,
+  `{"setup":{"puzzle":99},"moves":[]}`,
+  `{"setup":{"duel":[5,"blue","oracle"]},"moves":[]}`,
+  `"chess"`,
+  `["one"]`,
+  `7`,
+]
+
+test "whichever parts of a save can't be read, only those start afresh" (
+  is_spoiled: [Bool; 4],
+  choices: [u8; 4],
+) {
+  duel = Record { setup: :duel(7, :gold, none), moves: [:lay(0, 0), :flip(0)] }
+  puzzle = Record { setup: :puzzle(8), moves: [:lay(1, 0)] }
+  parts = [
+    ("mode", json.encode(Mode.puzzles)),
+    ("duel", json.encode(duel)),
+    ("puzzle", json.encode(puzzle)),
+    ("solved", "[3,0]"),
+  ]
+
+  var members = List<Text>()
+  for at, (name, good) in parts {
+    bad = unreadable_parts[choices[at] % unreadable_parts.size]
+    members.push("\"{name}\":{if is_spoiled[at] { bad } else { good }}")
+  }
+
+  tab = open_blank_tab()
+  tab.store(:local, save_key, "\{{members.join(",")}}")
+  tab.visit("/")
+  expect tab.is_visible("New game") == is_spoiled[0]
+
+  // Changing the mode saves all that the page has kept.
+  for mode in ["Duel", "Puzzles"] { tab.click(mode) }
+  fresh = Progress {}
+  expect saved(tab) == Progress {
+    mode: :puzzles,
+    duel: if is_spoiled[1] { fresh.duel } else { duel },
+    puzzle: if is_spoiled[2] { fresh.puzzle } else { puzzle },
+    solved: if is_spoiled[3] { [] } else { [3, 0] },
+  }
 }
