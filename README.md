@@ -64,7 +64,7 @@ The proofs are about the code in rules/. None of them says what the page draws, 
 
 ## What's checked as it runs
 
-- A game's moves are replayed against the rules whenever one is added or taken back, and when a save is read. A save that fails gives a fresh game, with no puzzles solved. The proofs about the page's move and about solved puzzles rely on this check.
+- A game's moves are replayed against the rules whenever one is added or taken back, and when a save is read. A saved game that fails starts afresh, but the other game and the solved puzzles are kept, which is only tested. The proofs about the page's move and about solved puzzles rely on this check.
 
 ## What's only tested
 

@@ -22,6 +22,27 @@ pub data Progress {
 
 Progress is Json
 
+// Each of these reads one part of a save, and skips the others.
+data ModePart is Json { mode: Mode }
+data DuelPart is Json { duel: Record }
+data PuzzlePart is Json { puzzle: Record }
+data SolvedPart is Json { solved: List<Int> }
+
+// A game may stop replaying once the page has changed. It then starts afresh, and the rest is kept.
+// Returns none if there's nothing to keep.
+pub fn read_save(text: Str) -> Progress? {
+  if json.try_decode<Progress>(text) is some(whole) { return whole }
+  fresh = Progress {}
+  kept = Progress {
+    mode: json.try_decode<ModePart>(text)?.mode else fresh.mode,
+    duel: json.try_decode<DuelPart>(text)?.duel else fresh.duel,
+    puzzle: json.try_decode<PuzzlePart>(text)?.puzzle else fresh.puzzle,
+    solved: json.try_decode<SolvedPart>(text)?.solved else fresh.solved,
+  }
+
+  if kept == fresh { none } else { kept }
+}
+
 pub fn Progress.current(self) -> Record {
   if @mode == :duel { @duel } else { @puzzle }
 }

@@ -3,7 +3,7 @@ import storage
 import ../rules/cards { Player }
 import ../rules/game { Move }
 import ../rules/opponent { Level }
-import ../rules/progress { Mode, Progress }
+import ../rules/progress { Mode, Progress, read_save }
 import ../rules/puzzles { PuzzleIndex }
 import ../rules/record { Record, Setup }
 import ./selection
@@ -12,7 +12,12 @@ import ./selection
 const pause = 1s
 pub const cascade_step = 260ms
 
-live save = storage.slot("cards-that-call-liar", Progress {}, on.outside_change: selection.clear())
+live save = storage.slot(
+  "cards-that-call-liar",
+  Progress {},
+  from_text: read_save,
+  on.outside_change: selection.clear(),
+)
 
 pub live mode = @save.value.mode
 pub live solved = @save.value.solved
