@@ -1,5 +1,5 @@
 #!/usr/bin/env python3
-"""A tab that's slow to work out the page's move mustn't save over what was played meanwhile.
+"""A tab that's slow to work out the page's move mustn't save over what was done meanwhile.
 
 A busy tab goes on seeing the save as it last was. Thinking takes no time in a page test, so this
 needs two real tabs. It holds one still, just as it starts to think, and plays on in the other.
@@ -19,23 +19,30 @@ SLOW_START = f"""
     if (delay >= 500 && !window.wasHeld) {{
       window.wasHeld = true;
       const request = new XMLHttpRequest();
-      request.open("GET", "/hold", false);
+      request.open("POST", "/hold", false);
       request.send();
     }}
     work();
   }}, delay);
 """
 
+# Each way to change the save: what to click, and how many cards are then on the board.
+DEEDS = {
+    "lay a card": ([".slot:enabled", "#square-0"], 4),
+    "undo": ([".commands button:nth-child(2)"], 0),
+    "deal again": ([".commands button:last-child", "dialog .primary"], 0),
+    "solve a puzzle": (["[role=tab] + *", "nav :nth-child(3)", ".slot", "#square-6"], 6),
+}
+
 is_held, is_released = threading.Event(), threading.Event()
 
 
 class Site(http.server.SimpleHTTPRequestHandler):
-    def do_GET(self):
-        if self.path == "/hold":
-            is_held.set()
-            is_released.wait(120)
-            self.path = "/"
-        super().do_GET()
+    def do_POST(self):
+        is_held.set()
+        is_released.wait(120)
+        self.send_response(204)
+        self.end_headers()
 
     def log_message(self, *_):
         pass
@@ -73,26 +80,29 @@ def wait_for_cards(tab, count):
     sys.exit(f"the board never had {count} cards")
 
 
-def saved_moves(tab):
-    return json.loads(evaluate(tab, f"localStorage.getItem('{SAVE_KEY}')"))["duel"]["moves"]
+def saved(tab):
+    return evaluate(tab, f"localStorage.getItem('{SAVE_KEY}')")
 
 
-def play():
+def is_kept(clicks, cards):
+    is_held.clear()
+    is_released.clear()
     slow = open_tab(SLOW_START)
     assert is_held.wait(30), "the slow tab never began to think"
 
     quick = open_tab()
     wait_for_cards(quick, 2)
-    for target in [".slot:enabled", "#square-0"]:
+    for target in clicks:
         evaluate(quick, f"document.querySelector('{target}').click()")
-    wait_for_cards(quick, 4)
-    played = saved_moves(quick)
+    wait_for_cards(quick, cards)
+    newest = saved(quick)
 
     is_released.set()
     time.sleep(3)
+    saves = [saved(slow), saved(quick)]
     for tab in [slow, quick]:
-        assert saved_moves(tab) == played, f"{played} became {saved_moves(tab)}"
-        wait_for_cards(tab, 4)
+        call("Page.close", tab)
+    return saves == [newest, newest]
 
 
 handler = functools.partial(Site, directory=os.environ["SITE"])
@@ -110,7 +120,8 @@ with tempfile.TemporaryDirectory(ignore_cleanup_errors=True) as profile:
         stdout=subprocess.PIPE,
     )
     try:
-        play()
+        lost = [deed for deed, (clicks, cards) in DEEDS.items() if not is_kept(clicks, cards)]
+        assert not lost, f"the slow tab saved over these: {lost}"
     finally:
         is_released.set()
         browser.terminate()
