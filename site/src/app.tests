@@ -184,6 +184,10 @@ test "Undo takes back a flip, and then a card together with the page's answer" {
 test "the page doesn't answer a move that was undone, or one from the last game" {
   tab = open_tab("/")
   lay(tab, 1, "D3")
+
+  // By the later time it has chosen its answer, but hasn't made it.
+  wait(each(0s, 1.1s))
+  expect tab.count(css(".laid")) == 1
   if each(true, false) {
     tab.click("Undo")
   } else {

@@ -9,8 +9,11 @@ import ../rules/record { Record, Setup }
 import ./selection
 
 // The page takes its time, so that each move can be followed, and a cascade can finish.
-const pause = 1s
+const pause = 750ms
 pub const cascade_step = 260ms
+
+// Long enough to hear of all that other tabs have saved.
+const time_to_catch_up = 250ms
 
 live save = storage.slot(
   "cards-that-call-liar",
@@ -74,6 +77,10 @@ task play_for_the_page {
 
   await sleep(pause + cascade_step * @last_cascade.size)
   move = @record.page_move() else return
+
+  // A tab hears no other while it thinks, which in the background can take seconds. If the game has
+  // gone on meanwhile, the news restarts this task before it can save over that.
+  await sleep(time_to_catch_up)
   selection.stop_checking()
   go_to(@record.after(move))
 }
