@@ -1,6 +1,6 @@
 // Where things are on the screen. These run in Chromium.
 import test_tabs { BrowserTab, css, wait }
-import ./helpers { open_puzzle, square }
+import ./helpers { hand_card, open_puzzle, square }
 
 with test_tabs
 
@@ -23,4 +23,30 @@ test "on a phone that's scrolled down to the board, a card stays in sight when i
   wait(1s)
   expect top_of(tab, square("D4")) == 220.0
   expect 220.0 < top_of(tab, css(".inspector h2")) < 600.0
+}
+
+// On these screens the reasons come and go between the board and the hand.
+test "however a narrow page is scrolled, the board or the hand stays put when it's pressed" {
+  set_time_limit(120s)
+  (width, height) = each((375, 667), (844, 390), (768, 1024))
+  tab = open_puzzle(8)
+  tab.resize(width, height)
+  presses = [
+    (square("A2"), square("D4"), css(".board")),
+    (square("C2"), square("D4"), css(".board")),
+    (hand_card(1), square("D4"), css(".board")),
+    (square("D4"), hand_card(1), css(".own")),
+  ]
+
+  for (earlier, target, part) in presses {
+    for share in [0.1, 0.4, 0.7] {
+      tab.press("escape")
+      tab.click(earlier)
+      scroll_page(tab, target, F64(height) * share)
+      before = top_of(tab, part)
+      tab.click(target)
+      wait(1s)
+      expect (top_of(tab, part) - before).abs() <= 1.0
+    }
+  }
 }
