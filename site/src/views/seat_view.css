@@ -46,6 +46,10 @@ p { margin: 0 }
   .score { font-size: 1.8rem }
   .points small { display: none }
   .hand { grid-area: other; gap: 14px; margin: 10px 15% }
+
+  /* The browser would hold a hand still as reasons open above it, and so push the board out of sight. */
+  .hand:not(:focus-within) { overflow-anchor: none }
+
   .own { grid-area: hand; grid-template-columns: repeat(4, minmax(0, 1fr)); gap: 16px; margin: 12px 10px 6px }
   .back { margin-inline: -6px; font-size: .62rem }
 }
