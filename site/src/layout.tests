@@ -50,3 +50,11 @@ test "however a narrow page is scrolled, the board or the hand stays put when it
     }
   }
 }
+
+test "in a laptop's window of 1440 by 900, the notes aren't cut off" {
+  set_time_limit(120s)
+  tab = open_puzzle(8)
+  tab.resize(1440, 900)
+  notes = tab.bounding_box(css(".notes"))
+  expect notes.x + notes.width <= 1440.0
+}
