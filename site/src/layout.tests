@@ -1,6 +1,6 @@
 // Where things are on the screen. These run in Chromium.
 import test_tabs { BrowserTab, css, wait }
-import ./helpers { hand_card, open_puzzle, square }
+import ./helpers { hand_card, open_duel, open_puzzle, square }
 
 with test_tabs
 
@@ -57,4 +57,18 @@ test "in a laptop's window of 1440 by 900, the notes aren't cut off" {
   tab.resize(1440, 900)
   notes = tab.bounding_box(css(".notes"))
   expect notes.x + notes.width <= 1440.0
+}
+
+test "the page never has to be scrolled sideways, whatever the window's size" {
+  set_time_limit(120s)
+  tab = if each(true, false) { open_duel(none) } else { open_puzzle(8) }
+  var too_wide = List<(Int, Int)>()
+  for height in [500, 750, 900, 1300] {
+    for width in 320..1700 by 37 {
+      tab.resize(width, height)
+      if tab.overflows_horizontally(css("html")) { too_wide.push((width, height)) }
+    }
+  }
+
+  expect too_wide == []
 }
