@@ -2,6 +2,7 @@
   --board: clamp(400px, min(100dvh - 128px, 100vw - 650px), 820px);
   --seat: clamp(228px, var(--board) * .41, 320px);
   width: fit-content;
+  max-width: 100%;
   margin: 0 auto;
   padding: 0 16px 8px;
   background: none;
@@ -9,7 +10,7 @@
 
 .tabletop {
   display: grid;
-  grid-template: "gold middle notes" auto "blue middle notes" 1fr / var(--seat) var(--board) 310px;
+  grid-template: "gold middle notes" auto "blue middle notes" 1fr / minmax(0, var(--seat)) var(--board) 310px;
   gap: 10px 18px;
 }
 
