@@ -72,3 +72,20 @@ test "the page never has to be scrolled sideways, whatever the window's size" {
 
   expect too_wide == []
 }
+
+// Whether the heading of the reasons, which gives the verdict, is in sight in their panel.
+fn shows_the_verdict(tab: BrowserTab) -> Bool {
+  top_of(tab, css(".inspector h2")) >= top_of(tab, css(".inspector"))
+}
+
+test "after one long chain is read to its end, the next is shown from its start" {
+  set_time_limit(120s)
+  tab = open_puzzle(8)
+  tab.resize(1280, 550)
+  tab.click(square("D4"))
+  tab.scroll_by(css(".inspector"), 0.0, 1000.0)
+  wait(1s)
+  expect not shows_the_verdict(tab)
+  tab.click(square("E4"))
+  expect shows_the_verdict(tab)
+}
