@@ -1,6 +1,8 @@
 // Where things are on the screen. These run in Chromium.
 import test_tabs { BrowserTab, css, wait }
 import ./helpers { hand_card, open_duel, open_puzzle, square }
+import ./rules/puzzles { puzzles }
+import ./rules/squares { all_squares, square_name }
 
 with test_tabs
 
@@ -88,4 +90,17 @@ test "after one long chain is read to its end, the next is shown from its start"
   expect not shows_the_verdict(tab)
   tab.click(square("E4"))
   expect shows_the_verdict(tab)
+}
+
+test "each card's chain is shown from its start, wherever the last one was left" {
+  set_time_limit(120s)
+  index = each(6, 7, 8)
+  (tab, board) = (open_puzzle(index + 1), puzzles[index].start().board)
+  tab.resize(1280, 450)
+  for name in all_squares.filter(start => not board.is_empty_at(start)).map(square_name) {
+    tab.click(square(name))
+    expect shows_the_verdict(tab)
+    tab.scroll_by(css(".inspector"), 0.0, 1000.0)
+    wait(1s)
+  }
 }
