@@ -8,10 +8,17 @@ import ../words/reason_words { chain_summary, link_sentence }
 import ../words/statement_words { sentence }
 
 pub view Inspector(square: Square) {
+  // A key would do this too, but a screen reader wouldn't then announce the new heading.
+  task show_from_the_top {
+    restart on square
+
+    Window.scroll("reasons", 0, 0)
+  }
+
   board = session.game.board
   word = board.verdict(square).word
 
-  <section class="note inspector" aria-label="Reasons">
+  <section id="reasons" class="note inspector" aria-label="Reasons">
     <header>
       <h2 aria-live="polite">
         "Why {square_name(square)} is " <em data-verdict={word}>{word}</em>
