@@ -9,10 +9,19 @@ A card game of logic, in a web page. Each card makes a claim about its neighbors
 
 It's written in Stet, whose pages are experimental, and it has only been tried in Chromium. Running it takes Node 22.15 or later.
 
-    stet run --watch    # serves it at http://127.0.0.1:8080
-    stet test           # runs the tests
-    stet prove          # proves the claims
-    stet release        # writes the site to site/dist
+    stet run --watch       # serves it at http://127.0.0.1:8080
+    stet test --scripts    # runs the tests, which need Chromium and Python 3
+    stet prove             # proves the claims
+    stet release           # writes the site to site/dist
+
+## Open questions
+
+The spec doesn't settle these.
+
+- Should a game that's replaced be recoverable? Deal, Start over and a puzzle's number, even the open one's, each discard the game under way, and Undo doesn't bring it back.
+- Should the page say so when a saved game can't be read? It starts that game afresh without a word.
+- When either of two neighbors would do as a reason, should a chain take the shorter way? It tries the left or upper one first, even if the other is a stone.
+- Should the last move's cards shout "Liar!" again after Undo or a reload? They do.
 
 ## The rules
 
@@ -72,11 +81,12 @@ Besides the things named above:
 
 - Replaying a saved game, the list of its moves, and Undo. One deal is written out in full, so that a change which would spoil people's saves is noticed.
 - That each puzzle can be won, and needs all of its flips.
-- All that the page shows and does: its words and drawings, that it shows the whole of a chain, saving, two tabs at once, the keyboard and a phone's screen. No test checks the animations.
+- All that the page shows and does: its words and drawings, that it shows the whole of a chain, saving, the keyboard, and how it fits and scrolls on screens of each size. No test checks the animations.
+- That one tab doesn't save over what was done in another, even while it's thinking. The browser has no lock, so a move can still be lost if two tabs save within a few milliseconds, or if the browser is killed within a minute of it.
 
 ## The code
 
-It's all in site/src.
+It's all in site/src, apart from one test of two real tabs in test/.
 
 | Where | What it has |
 |-|-|
