@@ -1,5 +1,5 @@
 import test_tabs { css }
-import ../helpers { flip, open_puzzle, square }
+import ../helpers { flip, open_puzzle, scores, square }
 import ../rules/puzzles { puzzles }
 import ../rules/reasons { chain }
 import ../rules/squares { all_squares }
@@ -26,6 +26,16 @@ test "a long chain is shown whole, down both of its branches to their stones" {
   expect tab.texts(css(".square:not(.faded) .name"))
     == ["C1", "C2", "C3", "D3", "E3", "C4", "D4", "E4"]
   expect (tab.count(css(".trail rect")), tab.count(css(".trail path"))) == (8, 7)
+}
+
+test "a card that sits on a stone is explained by it, and not the long way round" {
+  tab = open_puzzle(8)
+  tab.click(square("C3"))
+  expect tab.texts(css(".inspector li > b")) == ["C3", "C4"]
+  expect tab.texts(css(".summary")) == ["Its reasons reach solid ground at C4."]
+  tab.click(square("E4"))
+  expect tab.texts(css(".inspector li > b")) == ["E4", "E3", "D3", "C3", "C4"]
+  expect scores(tab) == "4-7"
 }
 
 test "an undecided card's chain is shown as far as the gap that it's waiting on" {
