@@ -1,5 +1,7 @@
+import ./deal { deal }
 import ./sketch { sketch_board }
 import ./squares { all_squares, square_name, square_named }
+import ./statements { judge_by_cases }
 import ./truth { Cells }
 
 pub fn tangled_board() -> Board {
@@ -95,4 +97,72 @@ test "a chain has no gaps, and reaches a stone just when its card is decided" (
   expect squares[0] == start and Set.of(squares).size == squares.size
   expect links.all(link => link.leans_on.all(other => squares.has(other)))
   expect squares.any(square => cells[square] is :stone(_)) == (board.verdict(start) != :undecided)
+}
+
+// The rest is a slow model of `reasons`, from README.md's words. These are the ways to force a
+// card's verdict, left or upper first: each neighbor that would do alone, or else the two together.
+fn ways_to_force(board: Board, square: Square) -> List<List<Square>> {
+  laid = board.card_at(square) else return []
+  verdict = board.verdict(square)
+  if verdict == :undecided { return [] }
+  (statement, sides) = (laid.showing(), laid.showing().sides())
+  (first, second) = (neighbor(square, sides.0), neighbor(square, sides.1))
+  var ways = List<List<Square>>()
+  if first is some(one) and judge_by_cases(statement, board.verdict(one), :undecided) == verdict {
+    ways.push([one])
+  }
+
+  if second is some(one) and judge_by_cases(statement, :undecided, board.verdict(one)) == verdict {
+    ways.push([one])
+  }
+
+  if ways.is_empty() and (first, second) is (some(one), some(other)) { ways.push([one, other]) }
+  ways
+}
+
+fn furthest(way: [Square], lengths: [Int]) -> Int {
+  way.map(square => lengths[square]).max() else panic("a way has a neighbor in it")
+}
+
+// Every card starts out of reach, and is brought nearer as many times as could matter.
+fn shortest_lengths(board: Board) -> List<Int> {
+  var lengths = all_squares.map(square => if board.cells[square] is :stone(_) { 0 } else { 99 })
+  for _ in 0..25 {
+    for square in all_squares {
+      for way in ways_to_force(board, square) {
+        lengths[square] = min(lengths[square], furthest(way, lengths) + 1)
+      }
+    }
+  }
+
+  lengths
+}
+
+fn expect_the_nearest_reasons(board: Board) {
+  lengths = shortest_lengths(board)
+  for square in all_squares {
+    nearest = ways_to_force(board, square).min_by(way => furthest(way, lengths)) else continue
+    expect chain(board, square)[0].leans_on == nearest
+  }
+}
+
+test "on any board, each card's reasons are the nearest that would do" (cells: Cells) {
+  expect_the_nearest_reasons(Board(cells))
+}
+
+// A drawn board has many stones, so its chains are short. Cards that are laid where they get a
+// verdict make long ones.
+test "at the end of a game, each card's reasons are the nearest that would do" (
+  seed: u32,
+  choices: [u8; 22],
+) {
+  var game = deal(seed, :blue)
+  for choice in choices {
+    lays = game.lays()
+    decided = lays.filter(move => game.board_after(move).verdict(move.square()) != :undecided)
+    moves = if decided.is_empty() { lays } else { decided }
+    game = game.after(moves[choice % moves.size])
+  }
+
+  expect_the_nearest_reasons(game.board)
 }
