@@ -20,7 +20,6 @@ The spec doesn't settle these.
 
 - Should a game that's replaced be recoverable? Deal, Start over and a puzzle's number, even the open one's, each discard the game under way, and Undo doesn't bring it back.
 - Should the page say so when a saved game can't be read? It starts that game afresh without a word.
-- When either of two neighbors would do as a reason, should a chain take the shorter way? It tries the left or upper one first, even if the other is a stone.
 - Should the last move's cards shout "Liar!" again after Undo or a reload? They do.
 
 ## The rules
@@ -30,6 +29,7 @@ The spec doesn't settle these.
 3. Each player may flip two cards in a game, at most one in a turn, before laying their card. Anyone's card can be flipped, but only once, and it keeps its owner.
 4. A true card is a point for its owner. Equal scores are a draw, which doesn't solve a puzzle.
 5. The opponent judges a board only by its own true cards, less yours. The Gossip and the Skeptic look to the end of their turn, and the Inquisitor to the end of yours. The Skeptic and the Inquisitor keep a flip until it gains three points, or until they'd otherwise lose it.
+6. When either neighbor alone would force a card's verdict, its chain gives the one that's nearer to solid ground. A stone is at distance 0. A true or false card is one further than its reason, or than the further of the two if it needs both. At equal distances, the left or upper one is given.
 
 ## What's proved
 
@@ -46,7 +46,8 @@ The proofs are about the code in rules/. None of them says what the page draws, 
 
 **Reasons:**
 
-- The neighbors that are given as a true or false card's reasons are ones that it names, are enough to force its verdict, and were decided before it. Only a stone has no reasons. That a neighbor who wasn't needed is left out is only tested.
+- The neighbors that are given as a true or false card's reasons are ones that it names, are enough to force its verdict, and are nearer to solid ground, so a chain never goes through its own card. Only a stone has no reasons.
+- If a neighbor would do alone, just one is given, and it's the one that rule 6 says.
 - An undecided card waits on just those of the neighbors that it names that are undecided. Saying whether they end in a circle, a gap or the edge is only tested.
 - A chain begins at the square that was asked about, and has its reasons, their reasons and so on, each once, and nothing else. Their order is only tested.
 - A true or false card would have the same verdict whatever lay on the squares outside its chain.

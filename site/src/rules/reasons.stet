@@ -1,5 +1,6 @@
 // Why a square has its verdict.
 import ./board { Board }
+import ./distances { distances }
 import ./squares { Side, Square, neighbor, square_count }
 import ./statements { Verdict }
 import ./truth { Cells, judge }
@@ -14,48 +15,73 @@ spec fn speaks_of(cells: Cells, square: Square, other: Square) -> Bool {
   neighbor(square, first) == other or neighbor(square, second) == other
 }
 
-// The neighbors that decided a square, leaving out one that wasn't needed.
-pub fn reasons(board: Board, square: Square) -> List<Square> {
-  require board.verdict(square) != :undecided
-
-  // They'd force the verdict, even if nothing else were known.
-  claim judge(board.cells, square, other => if result.has(other) {
+// The verdicts on `given` would force the one on `square`, even if nothing else were known.
+spec fn are_enough(board: Board, given: [Square], square: Square) -> Bool {
+  judge(board.cells, square, other => if given.has(other) {
     board.verdict(other)
   } else {
     Verdict.undecided
   }) == board.verdict(square)
+}
+
+// The neighbors that decide a square. If either would do alone, it's the one that's nearer to solid
+// ground, or else the left or upper one.
+pub fn reasons(board: Board, square: Square) -> List<Square> {
+  require board.verdict(square) != :undecided
+
+  claim are_enough(board, result, square)
 
   // Each is a neighbor that the card names.
   claim every reason in result { speaks_of(board.cells, square, reason) }
 
-  // Each was decided earlier, so following reasons never goes round in a circle.
-  claim every reason in result { came_before(board, reason, square) }
+  // A card is one further out than the furthest of them, so following reasons never goes round in a
+  // circle.
+  spec away = distances(board)
+  claim every reason in result { away[reason] < away[square] }
+  claim if result.is_empty() {
+    away[square] == 0
+  } else {
+    any reason in result { away[reason] + 1 == away[square] }
+  }
 
   // So it has to stop somewhere, and that can only be at a stone.
   claim result.is_empty() == (board.cells[square] is :stone(_))
+
+  // If any neighbor would do alone, just one is given, and no other is nearer. Of two that are as
+  // near, the left or upper one has the lower number.
+  claim every other: Square {
+    if speaks_of(board.cells, square, other) and are_enough(board, [other], square) {
+      result.size == 1 and (away[result[0]], result[0]) <= (away[other], other)
+    }
+  }
+
   claim never panics
 
   laid = board.card_at(square) else return []
   (first_side, second_side) = laid.showing().sides()
   (first, second) = (neighbor(square, first_side), neighbor(square, second_side))
-  if first is some(reason) and is_enough(board, reason, square) { return [reason] }
-  if second is some(reason) and is_enough(board, reason, square) { return [reason] }
+  distance = distances(board)
+  if first is some(reason) and is_nearest_way(board, distance, reason, square) { return [reason] }
+  if second is some(reason) and is_nearest_way(board, distance, reason, square) { return [reason] }
   (some(one), some(other)) = (first, second) else panic("a verdict always has its reasons")
   [one, other]
 }
 
-fn came_before(board: Board, reason: Square, square: Square) -> Bool {
-  board.ruling.known_before(board.ruling.steps[square], reason) != :undecided
-}
-
-fn is_enough(board: Board, reason: Square, square: Square) -> Bool {
+// A neighbor that would do alone, and is nearer than the card itself, is as near as any such can
+// be.
+fn is_nearest_way(
+  board: Board,
+  distance: [Size; square_count],
+  reason: Square,
+  square: Square,
+) -> Bool {
   alone = judge(board.cells, square, other => if other == reason {
     board.verdict(other)
   } else {
     Verdict.undecided
   })
 
-  came_before(board, reason, square) and alone == board.verdict(square)
+  distance[reason] < distance[square] and alone == board.verdict(square)
 }
 
 fn sides_named(board: Board, square: Square) -> List<Side> {
@@ -158,18 +184,23 @@ pub proof fn chain_is_the_whole_story(board: Board, start: Square, other: Board)
   verdict_carries_over(board, chain(board, start), other, chain(board, start)[0])
 }
 
-// This goes by induction on the step at which the link's square was decided.
+// This goes by induction on the link's distance from solid ground.
 proof fn verdict_carries_over(board: Board, links: [Link], other: Board, link: Link) {
+  spec away = distances(board)
+
   require links.has(link)
   require every member in links {
     board.verdict(member.square) != :undecided
-      and member.leans_on == reasons(board, member.square)
+      and are_enough(board, member.leans_on, member.square)
       and other.cells[member.square] == board.cells[member.square]
-      and every reason in member.leans_on { includes(links, reason) }
+      and every reason in member.leans_on {
+        includes(links, reason) and away[reason] < away[member.square]
+      }
   }
 
   claim other.verdict(link.square) == board.verdict(link.square)
-  decreases board.ruling.steps[link.square]
+
+  decreases away[link.square]
 
   prove every earlier in links {
     if link.leans_on.has(earlier.square) {

@@ -7,25 +7,31 @@ import ../rules/squares { all_squares }
 with test_tabs
 
 test "a long chain is shown whole, down both of its branches to their stones" {
+  tab = open_puzzle(7)
+  tab.click(square("B3"))
+  expect tab.texts(css(".summary")) == ["Its reasons reach solid ground at C1 and A4."]
+  expect tab.texts(css(".inspector li > b")) == ["B3", "B2", "C2", "C1", "B4", "A4"]
+  expect tab.texts(css(".inspector li[data-verdict=false] > b")) == ["C1"]
+  expect (tab.count(css(".trail rect")), tab.count(css(".trail path"))) == (6, 5)
+}
+
+test "two branches that end at the same stone list it once" {
   tab = open_puzzle(8)
   tab.click(square("D4"))
-  expect tab.texts(css(".summary")) == ["Its reasons reach solid ground at C4 and C1."]
-  expect tab.texts(css(".inspector li > b")) == ["D4", "C4", "E4", "E3", "D3", "C3", "C2", "C1"]
+  expect tab.texts(css(".summary")) == ["Its reasons reach solid ground at C4."]
+  expect tab.texts(css(".inspector li > b")) == ["D4", "C4", "E4", "E3", "D3", "C3"]
   expect tab.texts(css(".because")) == [
     "C4 is true and E4 is true, so it's true.",
     "It's simply true.",
     "E3 is false, so it's true.",
     "D3 is true, so it's false.",
     "C3 is true, so it's true.",
-    "C2 is true, so it's true.",
-    "C1 is false, so it's true.",
-    "It's simply false.",
+    "C4 is true, so it's true.",
   ]
 
-  expect tab.texts(css(".inspector li[data-verdict=false] > b")) == ["E3", "C1"]
-  expect tab.texts(css(".square:not(.faded) .name"))
-    == ["C1", "C2", "C3", "D3", "E3", "C4", "D4", "E4"]
-  expect (tab.count(css(".trail rect")), tab.count(css(".trail path"))) == (8, 7)
+  expect tab.texts(css(".inspector li[data-verdict=false] > b")) == ["E3"]
+  expect tab.texts(css(".square:not(.faded) .name")) == ["C3", "D3", "E3", "C4", "D4", "E4"]
+  expect (tab.count(css(".trail rect")), tab.count(css(".trail path"))) == (6, 6)
 }
 
 test "a card that sits on a stone is explained by it, and not the long way round" {
