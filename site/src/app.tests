@@ -275,6 +275,27 @@ test "a puzzle counts as solved only when it's won, and stays solved" {
   expect tab.texts(css(".solved")) == ["3"] and tab.is_visible("Mutual admiration")
 }
 
+test "clicking the open puzzle's number keeps its moves, and Start over doesn't" {
+  tab = open_puzzle(9)
+  flip(tab, "A2")
+  expect scores(tab) == "5-8"
+  tab.click("Puzzle 9")
+  expect scores(tab) == "5-8" and tab.texts(css(".blue .flips")) == ["1 flip left"]
+  tab.click(each("Undo", "Start over"))
+  expect scores(tab) == "5-9" and tab.texts(css(".blue .flips")) == ["2 flips left"]
+}
+
+test "a finished puzzle stays finished when its number is clicked, but not after another's" {
+  (name, number, score) = each(("B2", "Puzzle 3, solved", "3-2"), ("E4", "Puzzle 3", "1-2"))
+  tab = open_puzzle(3)
+  lay(tab, 1, name)
+  tab.click(number)
+  expect scores(tab) == score
+  tab.click("Puzzle 4")
+  tab.click(number)
+  expect scores(tab) == "0-2"
+}
+
 test "closing a circle scores nothing, and its reasons say why" {
   tab = open_puzzle(4)
   lay(tab, 1, "B3")
