@@ -1,7 +1,9 @@
 import json
+import random { Rng }
 import test_tabs { BrowserTab, css, open_blank_tab, open_tab, wait }
-import ../helpers { lay, open_duel, play_a_round, save_key, scores }
+import ../helpers { hand_card, lay, open_duel, play_a_round, save_key, scores, square }
 import ../rules/opponent { choose }
+import ../rules/puzzles { puzzles }
 
 with test_tabs
 
@@ -130,5 +132,54 @@ test "whichever parts of a save can't be read, only those start afresh" (
     duel: if is_spoiled[1] { fresh.duel } else { duel },
     puzzle: if is_spoiled[2] { fresh.puzzle } else { puzzle },
     solved: if is_spoiled[3] { [] } else { [3, 0] },
+  }
+}
+
+// A game after that many moves at random, or fewer if it's over first.
+fn played_out(start: Setup, count: Int, edit rng: Rng) -> Record {
+  var past = Record { setup: start }
+  for _ in 0..count {
+    moves = past.game().moves()
+    if moves.is_empty() { break }
+    past = past.after(moves[rng.below(moves.size)])
+  }
+
+  past
+}
+
+// What can be clicked without playing or starting a game.
+fn ways_to_look() -> List<List<Text>> {
+  [
+    ["Duel"],
+    ["Puzzles"],
+    ["Puzzles", css(".brief [aria-pressed=true]")],
+    [square("B2"), square("C3")],
+    [hand_card(1)],
+    ["Peek at backs"],
+    ["Check again"],
+    ["Rules", "Back to the table"],
+    ["Duel", "New game", "Cancel"],
+  ]
+}
+
+test "no way of looking at a game loses a move or a solved puzzle" {
+  (index, count) = (each(0..puzzles.size), each(1, 30))
+  var rng = random.new(index), looks = ways_to_look()
+  before = Progress {
+    duel: played_out(:duel(7, :blue, none), count, edit rng),
+    puzzle: played_out(:puzzle(index), count, edit rng),
+    solved: [3, 0],
+  }
+
+  tab = open_blank_tab()
+  tab.store(:local, save_key, json.encode(before))
+  tab.visit("/")
+  rng.shuffle(edit looks)
+  for targets in looks {
+    // A finished game has no hand.
+    if targets == [hand_card(1)] and saved(tab).current().game().is_over() { continue }
+    for target in targets { tab.click(target) }
+    if rng.below(4) == 0 { tab.reload() } else { tab.press("escape") }
+    expect Progress { ..saved(tab), mode: :duel } == before
   }
 }
