@@ -15,7 +15,7 @@ pub view PuzzleBrief(index: PuzzleIndex) {
           class.solved={is_solved}
           aria-label="Puzzle {other + 1}{if is_solved { ", solved" } else { "" }}"
           aria-pressed={other == index}
-          on.click={session.start_puzzle(other)}
+          on.click={if other != index { session.start_puzzle(other) }}
         >
           "{other + 1}"
         </button>
