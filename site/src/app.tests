@@ -207,6 +207,45 @@ test "canceling a new game keeps the old one" {
   expect scores(tab) == "2-2" and tab.texts(css(".seat h2")) == ["The Skeptic", "You"]
 }
 
+const deal_warning = "Dealing ends the duel that's under way. You can't get it back."
+
+fn warns_of_dealing(tab: BrowserTab) -> Bool {
+  tab.click("New game")
+  is_shown = tab.is_visible(deal_warning)
+  tab.click("Cancel")
+  is_shown
+}
+
+test "the New game dialog warns from a duel's first move until it's over" {
+  tab = open_tab("/")
+  expect not warns_of_dealing(tab)
+  lay(tab, 1, "D3")
+  wait(5s)
+  expect warns_of_dealing(tab) and scores(tab) == "1-1"
+  for _ in 0..10 {
+    expect warns_of_dealing(tab)
+    play_a_round(tab)
+  }
+
+  expect not warns_of_dealing(tab)
+}
+
+test "the opponent's opening move brings the warning, even to a dialog that's open" {
+  tab = open_tab("/")
+  for target in ["New game", "Let them go first", "Deal", "New game"] { tab.click(target) }
+  expect not tab.is_visible(deal_warning)
+  wait(5s)
+  expect tab.is_visible(deal_warning)
+}
+
+test "the warning is about the duel, even if another tab has gone to the puzzles" {
+  (first, second) = (open_tab("/"), open_tab("/"))
+  lay(first, 1, "D3")
+  first.click("New game")
+  second.click("Puzzles")
+  expect first.is_visible(deal_warning)
+}
+
 test "the chosen opponent can go first, and its opening can't be undone" {
   tab = open_tab("/")
   tab.click("New game")
