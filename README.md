@@ -18,7 +18,6 @@ It's written in Stet, whose pages are experimental, and it has only been tried i
 
 The spec doesn't settle these.
 
-- Should a duel that's replaced be recoverable? Deal discards the one under way, and Undo doesn't bring it back.
 - Should the page say so when a saved game can't be read? It starts that game afresh without a word.
 - Should the last move's cards shout "Liar!" again after Undo or a reload? They do.
 
@@ -31,6 +30,7 @@ The spec doesn't settle these.
 5. The opponent judges a board only by its own true cards, less yours. The Gossip and the Skeptic look to the end of their turn, and the Inquisitor to the end of yours. The Skeptic and the Inquisitor keep a flip until it gains three points, or until they'd otherwise lose it.
 6. When either neighbor alone would force a card's verdict, its chain gives the one that's nearer to solid ground. A stone is at distance 0. A true or false card is one further than its reason, or than the further of the two if it needs both. At equal distances, the left or upper one is given.
 7. Looking at a game never loses a move or a solved puzzle. Clicking the open puzzle's own number changes nothing, even once it's finished. Start over, Try again and the other numbers start afresh at once.
+8. A duel can't be dealt again. So while it has a move and isn't over, the New game dialog warns that dealing ends it.
 
 ## What's proved
 

@@ -49,6 +49,8 @@ pub fn Record.game(self) -> Game {
   replay(@setup, @moves) else panic("a Record's moves are legal")
 }
 
+pub fn Record.is_under_way(self) -> Bool { not @moves.is_empty() and not @game().is_over() }
+
 pub fn Record.after(self, move: Move) -> Record { Record { setup: @setup, moves: @moves + [move] } }
 
 // The move that the page makes now, if it's the page's turn.

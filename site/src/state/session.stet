@@ -30,6 +30,7 @@ pub live game = @record.game()
 pub live events = @record.events()
 pub live last_cascade = @events.last()?.changes else []
 pub live can_undo = @record.taken_back() is not none
+pub live is_duel_under_way = @save.value.duel.is_under_way()
 pub live is_persons_turn = not @game.is_over() and @setup.is_person(@game.player)
 
 // The player that the page is speaking to. They can pick up their next card while it thinks.

@@ -32,6 +32,11 @@ pub view NewGame(on.close) {
         </label>
       }
       <label><input type="checkbox" checked={edit @does_gold_open}/>"Let them go first"</label>
+      if session.is_duel_under_way {
+        <p class="alert warning">
+          "Dealing ends the duel that's under way. You can't get it back."
+        </p>
+      }
       <footer>
         <button type="button" on.click={on.close()}>"Cancel"</button>
         <button class="primary">"Deal"</button>
