@@ -27,13 +27,19 @@ pub fn flip(tab: BrowserTab, name: Str) {
 // Blue's score and then Gold's.
 pub fn scores(tab: BrowserTab) -> Text { tab.texts(css(".score")).reversed().join("-") }
 
-// A duel against the given opponent, or else against a friend. Seed 5 gives the first deal.
-pub fn open_duel(rival: Level?, seed: u32 = 5) -> BrowserTab {
+pub fn notices(tab: BrowserTab) -> List<Text> { tab.texts(css(".notice p")) }
+
+// The page, in a browser that has this text as its save.
+pub fn open_save(text: Str) -> BrowserTab {
   tab = open_blank_tab()
-  duel = Record { setup: :duel(seed, :blue, rival) }
-  tab.store(:local, save_key, json.encode(Progress { duel }))
+  tab.store(:local, save_key, text)
   tab.visit("/")
   tab
+}
+
+// A duel against the given opponent, or else against a friend. Seed 5 gives the first deal.
+pub fn open_duel(rival: Level?, seed: u32 = 5) -> BrowserTab {
+  open_save(json.encode(Progress { duel: Record { setup: :duel(seed, :blue, rival) } }))
 }
 
 pub fn open_puzzle(number: Int) -> BrowserTab {
