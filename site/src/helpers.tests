@@ -8,6 +8,17 @@ import ./rules/squares { square_named }
 
 pub const save_key = "cards-that-call-liar"
 
+// What a change to the game, a newer version of the page or plain damage might leave in a save.
+pub const unreadable_parts: List<Text> = [
+  `{"setup":{"puzzle":0},"moves":[{"flip":0}]}`,
+  `{"setup":{"puzzle":99},"moves":[]}`,
+  `{"setup":{"duel":[5,"blue","oracle"]},"moves":[]}`,
+  `"chess"`,
+  `["one"]`,
+  `7`,
+  `null`,
+]
+
 // A square, or what matches `part` inside it.
 pub fn square(name: Str, part: Str = "") -> Text { css("#square-{square_named(name)} {part}") }
 

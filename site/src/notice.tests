@@ -1,6 +1,8 @@
 // The notice that part of a save couldn't be read.
-import test_tabs { css, open_tab }
-import ./helpers { lay, notices, open_save, scores }
+import test_tabs { BrowserTab, css, open_tab, wait }
+import ./helpers {
+  flip, hand_card, lay, notices, open_save, save_key, scores, square, unreadable_parts,
+}
 
 with test_tabs
 
@@ -9,6 +11,7 @@ const bad_duel =
   `{"duel":{"setup":{"duel":[5,"blue","skeptic"]},"moves":[{"lay":[0,8]}]},"solved":[0,1]}`
 
 const duel_notice = "Your saved duel couldn't be read, so it has started afresh."
+const whole_notice = "Your saved duel, puzzle and list of solved puzzles couldn't be read, so they have started afresh."
 
 test "a duel that can't be read is named until a card is laid, and the solved puzzles are kept" {
   tab = open_save(bad_duel)
@@ -24,9 +27,7 @@ test "a duel that can't be read is named until a card is laid, and the solved pu
 
 test "if nothing in a save can be read, all three parts are named" {
   tab = open_save(each("not a save", `{"duel":`, "", "null", "[]"))
-  expect notices(tab) == [
-    "Your saved duel, puzzle and list of solved puzzles couldn't be read, so they have started afresh.",
-  ]
+  expect notices(tab) == [whole_notice]
 }
 
 test "a first visit gets no notice, even if nothing can be saved" {
@@ -35,5 +36,105 @@ test "a first visit gets no notice, even if nothing can be saved" {
   expect notices(tab) == []
   tab.click("Puzzles")
   tab.reload()
+  expect notices(tab) == []
+}
+
+// Each part of a save, with what the notice calls it, what it starts as, and what play makes of it.
+table Member | title: Str?              | unplayed: Str                             | played: Str {
+  mode       | none                     | `"duel"`                                  | `"puzzles"`
+  duel       | "duel"                   | `{"setup":{"duel":[5,"blue","skeptic"]}}` | `{"setup":{"duel":[7,"gold",null]}}`
+  puzzle     | "puzzle"                 | `{"setup":{"puzzle":0}}`                  | `{"setup":{"puzzle":8},"moves":[{"lay":[1,0]}]}`
+  solved     | "list of solved puzzles" | `[]`                                      | `[3,0]`
+}
+
+type Condition = missing | unplayed | played | spoiled(u8)
+
+test "the notice names just the parts that are there and can't be read" (
+  conditions: [Condition; 4],
+) {
+  var members = List<Text>(), lost = List<Text>()
+  for at, member in Member.all {
+    text: Text = match conditions[at] {
+      :missing => continue
+      :unplayed => member.unplayed
+      :played => member.played
+      :spoiled(choice) => unreadable_parts[choice % unreadable_parts.size]
+    }
+
+    members.push("\"{member.name}\":{text}")
+    if conditions[at] is :spoiled(_) and member.title is some(title) { lost.push(title) }
+  }
+
+  expected: List<Text> = match lost {
+    [] => []
+    [one] => ["Your saved {one} couldn't be read, so it has started afresh."]
+    [one, two] => ["Your saved {one} and {two} couldn't be read, so they have started afresh."]
+    else => [whole_notice]
+  }
+
+  expect notices(open_save("\{{members.join(",")}}")) == expected
+}
+
+const puzzle_notice = "Your saved puzzle couldn't be read, so it has started afresh."
+
+// Blue has laid D3, and the Skeptic has yet to answer.
+fn open_with_a_lost_puzzle() -> BrowserTab {
+  duel = `{"setup":{"duel":[5,"blue","skeptic"]},"moves":[{"lay":[0,13]}]}`
+  open_save(`{"duel":` + duel + `,"puzzle":7,"solved":[2]}`)
+}
+
+test "the notice outlasts the opponent's move, a reload, and all else that isn't the person's move" {
+  tab = open_with_a_lost_puzzle()
+  wait(5s)
+  expect scores(tab) == "1-1"
+  clicks = [
+    square("D3"), hand_card(1), "Undo", "New game", "Deal", "Puzzles", "Puzzle 2", "Start over",
+  ]
+  for target in clicks {
+    expect notices(tab) == [puzzle_notice]
+    tab.click(target)
+  }
+
+  tab.press("escape")
+  tab.reload()
+  expect notices(tab) == [puzzle_notice]
+}
+
+test "closing the notice or making any move ends it for good, in every tab, and loses nothing" {
+  (first, second) = (open_with_a_lost_puzzle(), open_tab("/"))
+  wait(5s)
+  expect notices(second) == [puzzle_notice]
+  match each("close", "flip", "lay in a puzzle") {
+    "close" => first.click("Close the notice")
+    "flip" => flip(first, "D3")
+    else => {
+      first.click("Puzzles")
+      lay(first, 1, "A1")
+    }
+  }
+
+  expect notices(first) == [] and notices(second) == []
+  second.reload()
+  second.click("Puzzles")
+  expect notices(second) == [] and second.texts(css(".solved")) == ["3"]
+  second.click("Duel")
+  expect second.count(css(".laid")) == 2
+}
+
+test "closing the notice in a tab that has missed another's moves doesn't save over them" {
+  tab = open_save(bad_duel)
+  newer = `{"duel":{"setup":{"duel":[5,"blue",null]},"moves":[{"lay":[0,13]}]},"solved":[0,1,2]}`
+  tab.store(:local, save_key, newer, is_heard: false)
+  tab.click("Close the notice")
+  tab.reload()
+  expect scores(tab) == "1-0"
+  tab.click("Puzzles")
+  expect tab.texts(css(".solved")) == ["1", "2", "3"]
+}
+
+test "the notice can be closed in a browser that can't save" {
+  tab = open_save(each(bad_duel, "not a save"))
+  tab.set_storage_full(true)
+  tab.click("Close the notice")
   expect notices(tab) == []
 }

@@ -1,7 +1,7 @@
 import json
 import random { Rng }
 import test_tabs { BrowserTab, css, open_blank_tab, open_tab, wait }
-import ../helpers { hand_card, lay, open_duel, play_a_round, save_key, scores, square }
+import ../helpers { hand_card, lay, open_duel, play_a_round, save_key, scores, square, unreadable_parts }
 import ../rules/opponent { choose }
 import ../rules/puzzles { puzzles }
 
@@ -89,16 +89,6 @@ test "a saved puzzle that no longer replays doesn't cost the duel, or the solved
   tab.reload()
   expect tab.texts(css(".solved")) == ["2", "3"] and tab.is_disabled("Undo")
 }
-
-// What a change to the game, a newer version of the page or plain damage might leave in a save.
-const unreadable_parts: List<Text> = [
-  `{"setup":{"puzzle":0},"moves":[{"flip":0}]}`,
-  `{"setup":{"puzzle":99},"moves":[]}`,
-  `{"setup":{"duel":[5,"blue","oracle"]},"moves":[]}`,
-  `"chess"`,
-  `["one"]`,
-  `7`,
-]
 
 test "whichever parts of a save can't be read, only those start afresh" (
   is_spoiled: [Bool; 4],
