@@ -18,7 +18,6 @@ It's written in Stet, whose pages are experimental, and it has only been tried i
 
 The spec doesn't settle these.
 
-- Should the page say so when a saved game can't be read? It starts that game afresh without a word.
 - Should the last move's cards shout "Liar!" again after Undo or a reload? They do.
 
 ## The rules
@@ -31,6 +30,7 @@ The spec doesn't settle these.
 6. When either neighbor alone would force a card's verdict, its chain gives the one that's nearer to solid ground. A stone is at distance 0. A true or false card is one further than its reason, or than the further of the two if it needs both. At equal distances, the left or upper one is given.
 7. Looking at a game never loses a move or a solved puzzle. Clicking the open puzzle's own number changes nothing, even once it's finished. Start over, Try again and the other numbers start afresh at once.
 8. A duel can't be dealt again. So while it has a move and isn't over, the New game dialog warns that dealing ends it.
+9. When a saved duel, puzzle or list of solved puzzles is there but can't be read, it starts afresh, and one notice names just the parts that were lost. A part that's missing isn't named, but a save that isn't a JSON object has lost all three. The notice is in either mode and every tab, and covers nothing. It stays, even through a reload, until you close it, lay a card or flip one.
 
 ## What's proved
 
@@ -101,4 +101,4 @@ The page uses Stet's look, icons, dialogs, tabs and shortcuts. It leaves three p
 
 - extra/tree_view isn't used for the reasons, since they aren't a tree. Branches join and circles come back, and each card should be listed once.
 - extra/undo isn't used, since a game is saved as its list of moves. Undo just shortens that, and so it still works after a reload.
-- widgets/toasts isn't used for the page's moves, since a toast would cover the hand on a phone.
+- widgets/toasts isn't used for the page's moves or for the notice, since a toast would cover the hand on a phone.

@@ -10,6 +10,7 @@ import ./views/headline { Headline }
 import ./views/history { History }
 import ./views/inspector { Inspector }
 import ./views/masthead { Masthead }
+import ./views/notice { Notice }
 import ./views/puzzle_brief { PuzzleBrief }
 import ./views/seat_view { SeatView }
 import ./views/weak_spots { WeakSpots }
@@ -17,6 +18,7 @@ import ./views/weak_spots { WeakSpots }
 view Page() {
   <div class="dark page" on.keydown={keys.press(event)}>
     <Masthead/>
+    <Notice/>
     <main>
       <tabs.Panel id="modes" class="tabletop">
         <SeatView player={:gold}/>

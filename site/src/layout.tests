@@ -1,6 +1,6 @@
 // Where things are on the screen. These run in Chromium.
 import test_tabs { BrowserTab, css, wait }
-import ./helpers { hand_card, open_duel, open_puzzle, square }
+import ./helpers { hand_card, open_duel, open_puzzle, open_save, square }
 import ./rules/puzzles { puzzles }
 import ./rules/squares { all_squares, square_name }
 
@@ -102,5 +102,18 @@ test "each card's chain is shown from its start, wherever the last one was left"
     expect shows_the_verdict(tab)
     tab.scroll_by(css(".inspector"), 0.0, 1000.0)
     wait(1s)
+  }
+}
+
+test "the longest notice is in sight in either mode, and covers neither the board nor the hand" {
+  set_time_limit(120s)
+  tab = open_save("not a save")
+  tab.click(each("Duel", "Puzzles"))
+  for (width, height) in [(320, 568), (375, 667), (844, 390), (768, 1024), (1280, 800)] {
+    tab.resize(width, height)
+    notice = tab.bounding_box(css(".notice"))
+    expect notice.y >= 0.0 and notice.y + notice.height <= F64(height)
+    expect not tab.overflows_horizontally(css("html"))
+    for part in [".board", ".own"] { expect not notice.overlaps(tab.bounding_box(css(part))) }
   }
 }

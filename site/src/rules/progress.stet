@@ -13,34 +13,61 @@ Mode is Json
 // Everyone's first game is the same deal, which opens with a hand of simple cards.
 const first_duel = Record { setup: :duel(5, :blue, Level.skeptic) }
 
+// What a person would miss, if it were lost from a save.
+pub table Part | title: Text {
+  duel         | "duel"
+  puzzle       | "puzzle"
+  solved       | "list of solved puzzles"
+}
+
+Part is Json
+
 pub data Progress {
   mode: Mode = :duel,
   duel: Record = first_duel,
   puzzle: Record = Record { setup: :puzzle(0) },
   solved: List<Int> = [],
+  // The parts that the notice names. They're saved, since the next save replaces the damaged text.
+  lost: List<Part> = [],
 }
 
 Progress is Json
 
-// Each of these reads one part of a save, and skips the others.
+// Each of these reads one part of a save, if it's there, and skips the others.
 data ModePart is Json { mode: Mode }
-data DuelPart is Json { duel: Record }
-data PuzzlePart is Json { puzzle: Record }
-data SolvedPart is Json { solved: List<Int> }
+data DuelPart { duel: Record? }
+data PuzzlePart { puzzle: Record? }
+data SolvedPart { solved: List<Int>? }
+data LostPart is Json { lost: List<Part> }
+
+DuelPart is Json { null_is_none = false }
+PuzzlePart is Json { null_is_none = false }
+SolvedPart is Json { null_is_none = false }
 
 // A game may stop replaying once the page has changed. It then starts afresh, and the rest is kept.
-// Returns none if there's nothing to keep.
 pub fn read_save(text: Str) -> Progress? {
-  if json.try_decode<Progress>(text) is some(whole) { return whole }
+  kept = json.try_decode<Progress>(text) else readable_parts(text)
+  Progress { ..kept, lost: Part.all.filter(part => kept.lost.has(part) or is_damaged(text, part)) }
+}
+
+fn readable_parts(text: Str) -> Progress {
   fresh = Progress {}
-  kept = Progress {
+  Progress {
     mode: json.try_decode<ModePart>(text)?.mode else fresh.mode,
     duel: json.try_decode<DuelPart>(text)?.duel else fresh.duel,
     puzzle: json.try_decode<PuzzlePart>(text)?.puzzle else fresh.puzzle,
     solved: json.try_decode<SolvedPart>(text)?.solved else fresh.solved,
+    lost: json.try_decode<LostPart>(text)?.lost else fresh.lost,
   }
+}
 
-  if kept == fresh { none } else { kept }
+// Every part of a text that isn't a JSON object is damaged.
+fn is_damaged(text: Str, part: Part) -> Bool {
+  match part {
+    :duel => json.try_decode<DuelPart>(text) is none
+    :puzzle => json.try_decode<PuzzlePart>(text) is none
+    :solved => json.try_decode<SolvedPart>(text) is none
+  }
 }
 
 pub fn Progress.current(self) -> Record {

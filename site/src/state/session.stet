@@ -24,6 +24,7 @@ live save = storage.slot(
 
 pub live mode = @save.value.mode
 pub live solved = @save.value.solved
+pub live lost = @save.value.lost
 pub live record = @save.value.current()
 pub live setup = @record.setup
 pub live game = @record.game()
@@ -41,7 +42,7 @@ pub fn can_play(move: Move) -> Bool { @is_persons_turn and @game.allows(move) }
 pub fn play(move: Move) {
   if not can_play(move) { return }
   selection.clear()
-  go_to(@record.after(move))
+  go_to(@record.after(move), closes_notice: true)
 }
 
 pub fn undo() {
@@ -66,10 +67,16 @@ pub fn switch_to(chosen: Mode) {
   @save.change(it => it.mode = chosen)
 }
 
+pub fn close_notice() { @save.change(it => it.lost.clear()) }
+
 // This does nothing if another tab has changed the game first.
-fn go_to(next: Record) {
+fn go_to(next: Record, closes_notice: Bool = false) {
   seen = @record
-  @save.change(it => if it.current() == seen { it.open(next) })
+  @save.change(it => {
+    if it.current() != seen { return }
+    it.open(next)
+    if closes_notice { it.lost.clear() }
+  })
 }
 
 task play_for_the_page {

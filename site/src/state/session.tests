@@ -1,8 +1,11 @@
 import json
 import random { Rng }
 import test_tabs { BrowserTab, css, open_blank_tab, open_tab, wait }
-import ../helpers { hand_card, lay, open_duel, play_a_round, save_key, scores, square, unreadable_parts }
+import ../helpers {
+  hand_card, lay, open_duel, open_save, play_a_round, save_key, scores, square, unreadable_parts,
+}
 import ../rules/opponent { choose }
+import ../rules/progress { Part }
 import ../rules/puzzles { puzzles }
 
 with test_tabs
@@ -122,6 +125,7 @@ test "whichever parts of a save can't be read, only those start afresh" (
     duel: if is_spoiled[1] { fresh.duel } else { duel },
     puzzle: if is_spoiled[2] { fresh.puzzle } else { puzzle },
     solved: if is_spoiled[3] { [] } else { [3, 0] },
+    lost: Part.all.filter(part => is_spoiled[Int(part) + 1]),
   }
 }
 
@@ -161,9 +165,7 @@ test "no way of looking at a game loses a move or a solved puzzle" {
     solved: [3, 0],
   }
 
-  tab = open_blank_tab()
-  tab.store(:local, save_key, json.encode(before))
-  tab.visit("/")
+  tab = open_save(json.encode(before))
   rng.shuffle(edit looks)
   for targets in looks {
     // A finished game has no hand.
