@@ -1,6 +1,7 @@
 // When a cascade plays. A page test skips all animations, so test/shouts.py checks how it looks.
-import test_tabs { BrowserTab, css }
-import ../helpers { flip, lay, open_puzzle, square }
+import test_tabs { BrowserTab, becomes_true, css, open_tab, wait }
+import ../helpers { flip, hand_card, lay, open_duel, open_puzzle, square }
+import ../rules/opponent { Level }
 
 with test_tabs
 
@@ -33,4 +34,74 @@ test "a cascade isn't played again by Undo, a reload or a change of mode, but is
   expect shouters(tab) == []
   flip(tab, "B3")
   expect shouters(tab) == liars
+}
+
+fn cards_that_are(tab: BrowserTab, verdict: Str) -> List<Text> {
+  tab.texts(css(".square:has(.laid [data-verdict={verdict}]) .name"))
+}
+
+// Ways to have the board drawn again, or looked at again, with no new move behind it.
+type Redraw = undo_a_card | reload | change_mode | peek | check_again | come_back_later
+
+fn redraw(tab: BrowserTab, way: Redraw) {
+  match way {
+    :undo_a_card => {
+      lay(tab, 1, tab.texts(css(".square:has(.vacancy) .name"))[0])
+      tab.click("Undo")
+    }
+    :reload => tab.reload()
+    :change_mode => for mode in ["Duel", "Puzzles"] { tab.click(mode) }
+    :peek => for _ in 0..2 { tab.click("Peek at backs") }
+    :check_again => {
+      tab.click("Check again")
+      expect shouters(tab) == []
+      tab.press("escape")
+    }
+    :come_back_later => {
+      // A browser doesn't start a hidden tab's animations until it's shown.
+      tab.hide()
+      wait(10s)
+      tab.show()
+    }
+  }
+}
+
+test "just the cards that a flip turns from true to false shout, and only that once" {
+  set_time_limit(120s)
+  tab = open_puzzle(each(5, 6, 8, 9))
+  were_true = cards_that_are(tab, "true")
+  for at, name in tab.texts(css(".square:has(.laid) .name")) {
+    flip(tab, name)
+    expect shouters(tab) == cards_that_are(tab, "false").filter(card => were_true.has(card))
+    redraw(tab, Redraw.all[at % Redraw.all.size])
+    expect shouters(tab) == [] and delayed(tab) == []
+
+    // This turns some cards from true to false too, but it isn't a move.
+    tab.click(if at % 2 == 0 { "Undo" } else { "Start over" })
+    expect shouters(tab) == [] and delayed(tab) == []
+  }
+}
+
+test "the opponent's flip is shouted in every tab, whichever of them makes it" {
+  (first, second) = (open_duel(Level.gossip), open_tab("/"))
+  lay(first, 1, "D3")
+  expect becomes_true(5s, () => first.count(css(".lock")) == 1)
+  expect shouters(first) == ["D3"] and shouters(second) == ["D3"]
+}
+
+test "another tab's move is shouted, but not its Undo or its change of mode" {
+  (first, second) = (open_puzzle(5), open_tab("/"))
+  flip(first, "B3")
+  expect shouters(second) == liars
+  redraw(first, each(Redraw.undo_a_card, Redraw.change_mode))
+  expect shouters(second) == [] and delayed(second) == []
+}
+
+test "a cascade goes on while a card is picked up or asked about" {
+  tab = open_puzzle(5)
+  flip(tab, "B3")
+  for target in ["Puzzle 5", "Puzzles", square("B5"), hand_card(1)] {
+    tab.click(target)
+    expect shouters(tab) == liars
+  }
 }
