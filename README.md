@@ -14,12 +14,6 @@ It's written in Stet, whose pages are experimental, and it has only been tried i
     stet prove             # proves the claims
     stet release           # writes the site to site/dist
 
-## Open questions
-
-The spec doesn't settle these.
-
-- Should the last move's cards shout "Liar!" again after Undo or a reload? They do.
-
 ## The rules
 
 1. The board is five by five. Both players have the same deck, shuffled separately, and an open hand of four. They take turns to lay a card on any empty square, so each lays eleven.
@@ -31,6 +25,7 @@ The spec doesn't settle these.
 7. Looking at a game never loses a move or a solved puzzle. Clicking the open puzzle's own number changes nothing, even once it's finished. Start over, Try again and the other numbers start afresh at once.
 8. A duel can't be dealt again. So while it has a move and isn't over, the New game dialog warns that dealing ends it.
 9. When a saved duel, puzzle or list of solved puzzles is there but can't be read, it starts afresh, and one notice names just the parts that were lost. A part that's missing isn't named, but a save that isn't a JSON object has lost all three. The notice is in either mode and every tab, and covers nothing. It stays, even through a reload, until you close it, lay a card or flip one.
+10. A cascade plays only when its move is made, by you or the opponent, in this tab or another. Its verdicts land one after another, and each card that turns from true to false shouts "Liar!". After Undo, a reload or a change of mode, every verdict shows at once and nobody shouts. Making the move again plays it again. The next move cuts a cascade short, and so does Check again or the end of a peek.
 
 ## What's proved
 
@@ -44,6 +39,7 @@ The proofs are about the code in rules/. None of them says what the page draws, 
 - Laying a card never overturns a verdict.
 - A score is the number of the player's cards that are true, with every verdict grounded and up to date. The higher score wins.
 - A cascade lists just the cards whose verdicts change, with the right verdicts. Its order is only tested.
+- When one game takes another's place on the table, there's a cascade to play only if it's the same game with one more move, and it's then that move's. That the page plays just this one, and which of its cards shout, are only tested.
 
 **Reasons:**
 

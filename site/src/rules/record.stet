@@ -7,6 +7,7 @@ import ./deal { deal }
 import ./game { Game, Move }
 import ./opponent { Level, choose }
 import ./puzzles { PuzzleIndex, puzzles }
+import ./squares { Square }
 import ./statements { Verdict }
 
 // The page plays Gold at the level of `rival`. If there's none, two people share the screen.
@@ -103,4 +104,28 @@ pub fn Record.events(self) -> List<Event> {
 pub fn Record.taken_back(self) -> Record? {
   last = try @events().find_last_where(event => @setup.is_person(event.player))
   Record { setup: @setup, moves: @moves[..last] }
+}
+
+// The cascade to play when this game takes the place of `shown` on the table.
+pub fn Record.cascade_since(self, shown: Record) -> List<Change> {
+  // There's one only if a move has just been made in that same game.
+  spec is_next = @setup == shown.setup and any move: Move { @moves == shown.moves + [move] }
+  claim is_next or result.is_empty()
+
+  // It then has every card whose verdict that move changed, and is wrong about none.
+  spec before = shown.game().board
+  spec now = @game().board
+  claim every change in result {
+    change.from == before.verdict(change.square) and change.to == now.verdict(change.square)
+  }
+
+  claim every square: Square {
+    if is_next and now.cells[square] is :card(_) and before.verdict(square) != now.verdict(square) {
+      any change in result { change.square == square }
+    }
+  }
+
+  last = @moves.last() else return []
+  if @setup != shown.setup or @moves != shown.moves + [last] { return [] }
+  changes(shown.game().board, @game().board, last.square())
 }

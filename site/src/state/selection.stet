@@ -60,13 +60,14 @@ pub fn pick_up(slot: Size) { toggle(:holding(slot)) }
 pub fn inspect(square: Square) { toggle(:inspecting(square)) }
 pub fn peek() { toggle(:peeking) }
 
-fn toggle(wanted: Attention) {
-  @attention = if @attention == wanted { :idle } else { wanted }
-  @considered = none
-}
+pub fn clear() { attend_to(:idle) }
 
-pub fn clear() {
-  @attention = :idle
+fn toggle(wanted: Attention) { attend_to(if @attention == wanted { :idle } else { wanted }) }
+
+fn attend_to(next: Attention) {
+  // These draw the verdicts afresh, and a cascade would hold them back all over again.
+  if @is_peeking or next is :rechecking(_) { session.end_cascade() }
+  @attention = next
   @considered = none
 }
 
@@ -74,8 +75,7 @@ pub fn clear() {
 pub action check_again() {
   restart if running
 
-  clear()
-  @attention = :rechecking(Recheck(session.game.board, Random.below(1 << 32)))
+  attend_to(:rechecking(Recheck(session.game.board, Random.below(1 << 32))))
   loop {
     await sleep(recheck_step)
     :rechecking(recheck) = @attention else return

@@ -1,6 +1,7 @@
 // The game that's on the table. It's saved after every move, and is the same in every tab.
 import storage
 import ../rules/cards { Player }
+import ../rules/cascades { Change }
 import ../rules/game { Move }
 import ../rules/opponent { Level }
 import ../rules/progress { Mode, Progress, read_save }
@@ -12,6 +13,9 @@ import ./selection
 const pause = 750ms
 pub const cascade_step = 260ms
 
+// This is how long the animation in square_view.css lasts.
+const shout_time = 1.8s
+
 // Long enough to hear of all that other tabs have saved.
 const time_to_catch_up = 250ms
 
@@ -19,7 +23,10 @@ live save = storage.slot(
   "cards-that-call-liar",
   Progress {},
   from_text: read_save,
-  on.outside_change: selection.clear(),
+  on.outside_change: {
+    selection.clear()
+    follow_the_game()
+  },
 )
 
 pub live mode = @save.value.mode
@@ -29,13 +36,17 @@ pub live record = @save.value.current()
 pub live setup = @record.setup
 pub live game = @record.game()
 pub live events = @record.events()
-pub live last_cascade = @events.last()?.changes else []
+live last_cascade = @events.last()?.changes else []
 pub live can_undo = @record.taken_back() is not none
 pub live is_duel_under_way = @save.value.duel.is_under_way()
 pub live is_persons_turn = not @game.is_over() and @setup.is_person(@game.player)
 
 // The player that the page is speaking to. They can pick up their next card while it thinks.
 pub live person = if @is_persons_turn { @game.player } else { Player.blue }
+
+// The cascade that's playing on the board, and the game that it was worked out for.
+pub var cascade: List<Change> = []
+var shown = @record
 
 pub fn can_play(move: Move) -> Bool { @is_persons_turn and @game.allows(move) }
 
@@ -59,25 +70,47 @@ pub fn start_puzzle(index: PuzzleIndex) { start(:puzzle(index)) }
 
 fn start(fresh: Setup) {
   selection.clear()
-  @save.change(it => it.open(Record { setup: fresh }))
+  change_save(it => it.open(Record { setup: fresh }))
 }
 
 pub fn switch_to(chosen: Mode) {
   selection.clear()
-  @save.change(it => it.mode = chosen)
+  change_save(it => it.mode = chosen)
 }
 
-pub fn close_notice() { @save.change(it => it.lost.clear()) }
+pub fn close_notice() { change_save(it => it.lost.clear()) }
 
 // This does nothing if another tab has changed the game first.
 fn go_to(next: Record, closes_notice: Bool = false) {
   seen = @record
-  @save.change(it => {
+  change_save(it => {
     if it.current() != seen { return }
     it.open(next)
     if closes_notice { it.lost.clear() }
   })
 }
+
+fn change_save(make_change: pure fn(edit Progress)) {
+  @save.change(make_change)
+  follow_the_game()
+}
+
+// A move plays its cascade whichever tab made it, since any of them may make the opponent's.
+fn follow_the_game() {
+  if @record == @shown { return }
+  play_cascade(@record.cascade_since(@shown))
+  @shown = @record
+}
+
+action play_cascade(changes: List<Change>) {
+  restart if running
+
+  @cascade = changes
+  await sleep(cascade_step * changes.size + shout_time)
+  end_cascade()
+}
+
+pub fn end_cascade() { @cascade = [] }
 
 task play_for_the_page {
   run while not @is_persons_turn and not @game.is_over()

@@ -62,7 +62,7 @@ view Vacancy(square: Square) {
 }
 
 view LaidCard(square: Square, laid: Laid) {
-  cascade = session.last_cascade
+  cascade = session.cascade
   place = cascade.find_where(change => change.square == square)
   is_exposed = place is some(at) and cascade[at].from == :truthful and cascade[at].to == :lying
   (verdict, wait) = match selection.attention {
