@@ -34,7 +34,8 @@ class Browser:
         return tab
 
     def evaluate(self, tab, code):
-        reply = self.call("Runtime.evaluate", tab, expression=code, returnByValue=True)
+        options = {"returnByValue": True, "awaitPromise": True}
+        reply = self.call("Runtime.evaluate", tab, expression=code, **options)
         return reply["result"].get("value")
 
 

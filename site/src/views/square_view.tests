@@ -15,6 +15,17 @@ fn delayed(tab: BrowserTab) -> List<Text> {
   tab.texts(css(`.square:has(.laid:not([style*="--wait: 0ms"])) .name`))
 }
 
+test "a cascade reaches its cards one by one, and lasts until the last has shouted" {
+  tab = open_puzzle(5)
+  flip(tab, "B3")
+  for place, name in ["B3", "C3", "D3", "E3", "B4", "D4", "B5"] {
+    expect tab.attribute(square(name, ".laid"), "style") == "--wait: {260 * place}ms;"
+  }
+
+  wait(260ms * 6 + 1.8s)
+  expect shouters(tab) == liars
+}
+
 test "a cascade isn't played again by Undo, a reload or a change of mode, but is by its move" {
   tab = open_puzzle(5)
   flip(tab, "B3")
