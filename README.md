@@ -79,12 +79,13 @@ Besides the things named above:
 
 - Replaying a saved game, the list of its moves, and Undo. One deal is written out in full, so that a change which would spoil people's saves is noticed.
 - That each puzzle can be won, and needs all of its flips.
-- All that the page shows and does: its words and drawings, that it shows the whole of a chain, saving, the keyboard, and how it fits and scrolls on screens of each size. No test checks the animations.
+- All that the page shows and does: its words and drawings, that it shows the whole of a chain, saving, the notice, the warning before a deal, that looking loses nothing, the keyboard, and how it fits and scrolls on screens of each size.
+- That a cascade's shouts and verdicts are seen, in order, and aren't played again. No test checks the other animations.
 - That one tab doesn't save over what was done in another, even while it's thinking. The browser has no lock, so a move can still be lost if two tabs save within a few milliseconds, or if the browser is killed within a minute of it.
 
 ## The code
 
-It's all in site/src, apart from one test of two real tabs in test/.
+It's all in site/src, apart from the scripts in test/, which check two real tabs and a cascade's animations.
 
 | Where | What it has |
 |-|-|

@@ -46,6 +46,9 @@
 
 @keyframes land { from { opacity: 0; scale: 1.35; rotate: -6deg } }
 
+/* A change of color that's waiting its turn would otherwise outlast a cascade that's cut short. */
+.at-rest > :global(.face) { transition: none }
+
 .omen {
   position: absolute;
   z-index: 2;

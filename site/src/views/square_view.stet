@@ -70,7 +70,12 @@ view LaidCard(square: Square, laid: Laid) {
     else => (session.game.board.verdict(square), session.cascade_step * (place else 0))
   }
 
-  <span class="laid" class.flipped={laid.is_flipped} style.--wait="{wait.ms()}ms">
+  <span
+    class="laid"
+    class.flipped={laid.is_flipped}
+    class.at-rest={place is none and selection.attention is not :rechecking(_)}
+    style.--wait="{wait.ms()}ms"
+  >
     if selection.is_peeking {
       <Face statement={laid.underside()} owner={laid.owner}/>
     } else {
