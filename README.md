@@ -14,6 +14,11 @@ It's written in Stet, whose pages are experimental, and it has only been tried i
     stet prove             # proves the claims
     stet release           # writes the site to site/dist
 
+## Open questions
+
+- If a save holds only a duel, and that can't be read, should the notice name all three parts? It names just the duel, since nothing else was there to lose. The page itself always saves all three.
+- Should cards shout for someone who has asked for reduced motion? That turns off every animation, so they see no "Liar!".
+
 ## The rules
 
 1. The board is five by five. Both players have the same deck, shuffled separately, and an open hand of four. They take turns to lay a card on any empty square, so each lays eleven.
