@@ -62,7 +62,9 @@ pub fn peek() { toggle(:peeking) }
 
 pub fn clear() { attend_to(:idle) }
 
-fn toggle(wanted: Attention) { attend_to(if @attention == wanted { :idle } else { wanted }) }
+fn toggle(wanted: Attention) {
+  attend_to(if @attention == wanted { :idle } else { wanted })
+}
 
 fn attend_to(next: Attention) {
   // These draw the verdicts afresh, and a cascade would hold them back all over again.
