@@ -14,11 +14,6 @@ It's written in Stet, whose pages are experimental, and it has only been tried i
     stet prove             # proves the claims
     stet release           # writes the site to site/dist
 
-## Open questions
-
-- If a save holds only a duel, and that can't be read, should the notice name all three parts? It names just the duel, since nothing else was there to lose. The page itself always saves all three.
-- Should cards shout for someone who has asked for reduced motion? That turns off every animation, so they see no "Liar!".
-
 ## The rules
 
 1. The board is five by five. Both players have the same deck, shuffled separately, and an open hand of four. They take turns to lay a card on any empty square, so each lays eleven.
@@ -29,8 +24,15 @@ It's written in Stet, whose pages are experimental, and it has only been tried i
 6. When either neighbor alone would force a card's verdict, its chain gives the one that's nearer to solid ground. A stone is at distance 0. A true or false card is one further than its reason, or than the further of the two if it needs both. At equal distances, the left or upper one is given.
 7. Looking at a game never loses a move or a solved puzzle. Clicking the open puzzle's own number changes nothing, even once it's finished. Start over, Try again and the other numbers start afresh at once.
 8. A duel can't be dealt again. So while it has a move and isn't over, the New game dialog warns that dealing ends it.
-9. When a saved duel, puzzle or list of solved puzzles is there but can't be read, it starts afresh, and one notice names just the parts that were lost. A part that's missing isn't named, but a save that isn't a JSON object has lost all three. The notice is in either mode and every tab, and covers nothing. It stays, even through a reload, until you close it, lay a card or flip one.
-10. A cascade plays only when its move is made, by you or the opponent, in this tab or another. Its verdicts land one after another, and each card that turns from true to false shouts "Liar!". After Undo, a reload or a change of mode, every verdict shows at once and nobody shouts. Making the move again plays it again. The next move cuts a cascade short, and so does Check again or the end of a peek.
+9. When a saved duel, puzzle or list of solved puzzles is there but can't be read, it starts afresh, and one notice names just the parts that were lost. A part that's missing isn't named, even if the save holds only an unreadable duel, but a save that isn't a JSON object has lost all three. The notice is in either mode and every tab, and covers nothing. It stays, even through a reload, until you close it, lay a card or flip one.
+10. A cascade plays only when its move is made, by you or the opponent, in this tab or another. Its verdicts land one after another, and each card that turns from true to false shouts "Liar!". After Undo, a reload or a change of mode, every verdict shows at once and nobody shouts. Making the move again plays it again. The next move cuts a cascade short, and so does Check again, the end of a peek or looking back. With reduced motion there's no animation, and so no "Liar!".
+11. In a duel or a puzzle, the moves are numbered, and clicking one shows the table exactly as it stood just after it. Start, Back, Forward and "Return to the game" step through them, and stay in sight with the board. The last move is the present. Chains, weak spots, Peek at backs and Check again speak of the position that's shown. While you look back, verdicts show at once, nobody shouts, and laying, flipping, Undo and Hint are off.
+12. The opponent, or another tab, plays on in the real game without moving your view. A reload, a change of mode, a new game, or another tab taking back the shown move returns you to the present. So does its taking back all the later moves, since the shown one is then the last.
+13. "Play from here" makes the shown position the present, with the same cards still to be drawn. It first asks, and says how many moves will be dropped for good. A solved puzzle stays solved.
+14. A turn is a lay, with any flip before it. Its worth is its player's lead after the other's best answering turn, flip included, or at the end if the board is full. The advised turn is what the Inquisitor would play in that seat, even among equals. It never depends on the opponent, on cards still to be drawn or on later moves. A puzzle has no advised turn and no review.
+15. On a person's turn in a duel, Hint names the advised turn and its worth, and marks its card and squares. After a flip it advises just the lay. It goes when the position on the table changes, which includes looking back.
+16. Once a duel is over, it can be reviewed. A turn's cost is the advised turn's worth less its own, and never below zero. Each turn of a person's that cost something gets a mark, beside its lay. Choosing the mark shows the position before the turn, and so before its flip. However you come to that position, it marks the advised turn, and gives both turns and their worths in words.
+17. A review ends by opening the costliest turn, or the earliest of equals, unless you're looking back or have gone to the puzzles. It shows its progress, and never freezes the page for longer than the Inquisitor's move does. Any change to the duel's moves stops it and clears its marks, and so does a reload. Looking back, hints and reviews never change the game or its save.
 
 ## What's proved
 
