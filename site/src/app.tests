@@ -62,7 +62,7 @@ test "the page answers once, even if it's reloaded while it thinks" {
   wait(1m)
   expect tab.texts(css(".headline strong")) == ["Your turn."]
   expect scores(tab) == "1-1"
-  expect tab.texts(css(".history li"))[1..] == ["You laid D3: true."]
+  expect tab.texts(css(".history li"))[1..] == ["1. You laid D3: true."]
 }
 
 test "two tabs that both think about a move make it only once" {
@@ -129,7 +129,7 @@ test "a flip does just what its preview said" {
   tab.click("Flip A4")
   expect scores(tab) == "0-2" and tab.count(css(".omen")) == 0
   expect tab.texts(square("A4", ".sentence")) == ["The card on my right is true"]
-  expect tab.texts(css(".history li"))[0] == "You flipped A4: false. A5 turned false."
+  expect tab.texts(css(".history li"))[0] == "5. You flipped A4: false. A5 turned false."
   expect tab.texts(css(".square:has(.shout) .name")) == ["A4", "A5"]
   expect tab.texts(css(".square:has(.lock) .name")) == ["A4"]
   expect tab.texts(css(".flips")) == ["2 flips left", "1 flip left"]
@@ -307,7 +307,7 @@ test "a puzzle counts as solved only when it's won, and stays solved" {
   tab.click("Try again")
   lay(tab, 1, "B2")
   expect tab.texts(css(".headline strong")) == ["You win, 3 to 2."]
-  expect tab.texts(css(".history li")) == ["You laid B2: false. C2, D2 and B1 turned true."]
+  expect tab.texts(css(".history li")) == ["1. You laid B2: false. C2, D2 and B1 turned true."]
 
   tab.click("Next puzzle")
   tab.reload()

@@ -1,6 +1,7 @@
 // Steps that the page's tests share.
 import json
 import test_tabs { BrowserTab, css, open_blank_tab, open_tab, wait }
+import ./rules/game { Move }
 import ./rules/opponent { Level }
 import ./rules/progress { Progress }
 import ./rules/record { Record }
@@ -50,8 +51,32 @@ pub fn open_save(text: Str) -> BrowserTab {
 
 // A duel against the given opponent, or else against a friend. Seed 5 gives the first deal.
 pub fn open_duel(rival: Level?, seed: u32 = 5) -> BrowserTab {
-  open_save(json.encode(Progress { duel: Record { setup: :duel(seed, :blue, rival) } }))
+  open_game(Record { setup: :duel(seed, :blue, rival) })
 }
+
+// A first visit's duel, in which Blue always lays its first card, and loses 4 to 8.
+pub const lost_game = Record {
+  setup: :duel(5, :blue, Level.skeptic),
+  moves: moves_named(
+    "1D3 1D1 1B3 2A3 1C4 2E2 1A1 3B5 1B1 2A2 1C3 2E3 1E1 2A4 1B2 B3 2D5 1C1 1C5 1C2 1E4 1A5 C4 2E5"
+  ),
+}
+
+// "2A3" lays the second card in the hand on A3, and "B3" flips B3.
+pub fn moves_named(names: Str) -> List<Move> {
+  names.split(' ').list().map(name => {
+    number = name[..1].to_int() else return Move.flip(square_named(name))
+    Move.lay(number - 1, square_named(name[1..]))
+  })
+}
+
+pub fn open_game(duel: Record) -> BrowserTab { open_save(json.encode(Progress { duel })) }
+
+// A move in the list.
+pub fn move_numbered(number: Int) -> Text { css("#move-{number} .move") }
+
+pub fn headline(tab: BrowserTab) -> Text { tab.texts(css(".headline [role=status]")).join("") }
+pub fn shouters(tab: BrowserTab) -> List<Text> { tab.texts(css(".square:has(.shout) .name")) }
 
 pub fn open_puzzle(number: Int) -> BrowserTab {
   tab = open_tab("/")

@@ -54,6 +54,28 @@ pub fn Record.is_under_way(self) -> Bool { not @moves.is_empty() and not @game()
 
 pub fn Record.after(self, move: Move) -> Record { Record { setup: @setup, moves: @moves + [move] } }
 
+// The game as it stood after its first `count` moves.
+pub fn Record.up_to(self, count: Size) -> Record {
+  require count <= @moves.size
+  claim result.setup == @setup and result.moves == @moves[..count]
+
+  Record { setup: @setup, moves: @moves[..count] }
+}
+
+// Whether this game once stood as `past` does, and has gone on since.
+pub fn Record.has_passed(self, past: Record) -> Bool {
+  claim result == any count in 0..@moves.size { @up_to(count) == past }
+
+  past.moves.size < @moves.size and @up_to(past.moves.size) == past
+}
+
+// A move puts the position that was on the table into the past, and alters none that's there.
+pub proof fn the_past_stays_as_it_was(record: Record, move: Move, count: Size) {
+  require count <= record.moves.size
+  claim record.after(move).up_to(record.moves.size) == record
+  claim record.after(move).up_to(count) == record.up_to(count)
+}
+
 // The move that the page makes now, if it's the page's turn.
 pub fn Record.page_move(self) -> Move? {
   // It never moves for a person, and otherwise plays as the opponent that the game was dealt with.
@@ -73,9 +95,9 @@ pub fn Record.page_move(self) -> Move? {
   choose(game, level, @moves.sum(move => move.square())).move
 }
 
-// `verdict` is what the card that was laid or flipped came out as.
+// Moves are numbered from 1. `verdict` is what the card that was laid or flipped came out as.
 pub data Event {
-  key number: Int,
+  key number: Size,
   player: Player,
   move: Move,
   verdict: Verdict,
@@ -84,10 +106,10 @@ pub data Event {
 
 pub fn Record.events(self) -> List<Event> {
   var game = @setup.start(), events = List<Event>()
-  for number, move in @moves {
+  for at, move in @moves {
     next = game.after(move)
     events.push(Event {
-      number,
+      number: at + 1,
       player: game.player,
       move,
       verdict: next.board.verdict(move.square()),
@@ -102,8 +124,7 @@ pub fn Record.events(self) -> List<Event> {
 
 // Takes back a person's last move, and all that the page has done since.
 pub fn Record.taken_back(self) -> Record? {
-  last = try @events().find_last_where(event => @setup.is_person(event.player))
-  Record { setup: @setup, moves: @moves[..last] }
+  @up_to(try @events().find_last_where(event => @setup.is_person(event.player)))
 }
 
 // The cascade to play when this game takes the place of `shown` on the table.

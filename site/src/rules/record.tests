@@ -39,3 +39,19 @@ test "Undo goes back to a person's last move, and never further" (
     expect record.taken_back() == last_chance
   }
 }
+
+test "a game has passed each of its earlier positions, and no other" (choices: [u8; 8]) {
+  var record = fresh, earlier = List<Record>()
+  for choice in choices {
+    earlier.push(record)
+    moves = record.game().moves()
+    record = record.after(moves[choice % moves.size])
+  }
+
+  for count, past in earlier {
+    expect record.up_to(count) == past and record.has_passed(past) and not past.has_passed(record)
+  }
+
+  expect not record.has_passed(record)
+  expect not record.has_passed(Record { setup: :duel(2, :blue, Level.skeptic) })
+}

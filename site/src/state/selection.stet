@@ -56,7 +56,10 @@ pub fn press(square: Square) {
   }
 }
 
-pub fn pick_up(slot: Size) { toggle(:holding(slot)) }
+pub fn pick_up(slot: Size) {
+  if not session.is_looking_back { toggle(:holding(slot)) }
+}
+
 pub fn inspect(square: Square) { toggle(:inspecting(square)) }
 pub fn peek() { toggle(:peeking) }
 

@@ -1,4 +1,5 @@
-// The game that's on the table. It's saved after every move, and is the same in every tab.
+// The game that's being played, and the position from it that's on the table. The game is saved
+// after every move, and is the same in every tab, but each tab looks back by itself.
 import storage
 import ../rules/cards { Player }
 import ../rules/cascades { Change }
@@ -24,8 +25,8 @@ live save = storage.slot(
   Progress {},
   from_text: read_save,
   on.outside_change: {
-    selection.clear()
     follow_the_game()
+    if not @is_looking_back { selection.clear() }
   },
 )
 
@@ -34,11 +35,20 @@ pub live solved = @save.value.solved
 pub live lost = @save.value.lost
 pub live record = @save.value.current()
 pub live setup = @record.setup
-pub live game = @record.game()
+pub live present = @record.game()
 pub live events = @record.events()
 live last_cascade = @events.last()?.changes else []
-pub live can_undo = @record.taken_back() is not none
 pub live is_duel_under_way = @save.value.duel.is_under_way()
+live is_pages_turn = not @present.is_over() and not @setup.is_person(@present.player)
+
+// The earlier position that the person is looking back at. The game has always passed it.
+var revisited: Record? = none
+pub live is_looking_back = @revisited is not none
+pub live can_undo = not @is_looking_back and @record.taken_back() is not none
+
+// What's on the table, whether that's the present or the past.
+pub live shown = @revisited else @record
+pub live game = @shown.game()
 pub live is_persons_turn = not @game.is_over() and @setup.is_person(@game.player)
 
 // The player that the page is speaking to. They can pick up their next card while it thinks.
@@ -46,9 +56,19 @@ pub live person = if @is_persons_turn { @game.player } else { Player.blue }
 
 // The cascade that's playing on the board, and the game that it was worked out for.
 pub var cascade: List<Change> = []
-var shown = @record
+var followed = @record
 
-pub fn can_play(move: Move) -> Bool { @is_persons_turn and @game.allows(move) }
+// Shows the table as it stood after that many moves.
+pub fn look_at(count: Size) {
+  if count > @record.moves.size or count == @shown.moves.size { return }
+  selection.clear()
+  end_cascade()
+  @revisited = if count < @record.moves.size { @record.up_to(count) } else { none }
+}
+
+pub fn can_play(move: Move) -> Bool {
+  not @is_looking_back and @is_persons_turn and @game.allows(move)
+}
 
 pub fn play(move: Move) {
   if not can_play(move) { return }
@@ -57,6 +77,7 @@ pub fn play(move: Move) {
 }
 
 pub fn undo() {
+  if @is_looking_back { return }
   earlier = @record.taken_back() else return
   selection.clear()
   go_to(earlier)
@@ -95,11 +116,13 @@ fn change_save(make_change: pure fn(edit Progress)) {
   follow_the_game()
 }
 
-// A move plays its cascade whichever tab made it, since any of them may make the opponent's.
 fn follow_the_game() {
-  if @record == @shown { return }
-  play_cascade(@record.cascade_since(@shown))
-  @shown = @record
+  if @record == @followed { return }
+  if not @record.has_passed(@shown) { @revisited = none }
+
+  // A move plays its cascade whichever tab made it, since any of them may make the opponent's.
+  if not @is_looking_back { play_cascade(@record.cascade_since(@followed)) }
+  @followed = @record
 }
 
 action play_cascade(changes: List<Change>) {
@@ -113,7 +136,7 @@ action play_cascade(changes: List<Change>) {
 pub fn end_cascade() { @cascade = [] }
 
 task play_for_the_page {
-  run while not @is_persons_turn and not @game.is_over()
+  run while @is_pages_turn
   restart on @record
 
   await sleep(pause + cascade_step * @last_cascade.size)
@@ -122,6 +145,6 @@ task play_for_the_page {
   // A tab hears no other while it thinks, which in the background can take seconds. If the game has
   // gone on meanwhile, the news restarts this task before it can save over that.
   await sleep(time_to_catch_up)
-  selection.stop_checking()
+  if not @is_looking_back { selection.stop_checking() }
   go_to(@record.after(move))
 }

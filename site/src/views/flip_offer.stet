@@ -77,6 +77,7 @@ view FlipButton(square: Square) {
 }
 
 fn obstacle(game: Game) -> Text {
+  if session.is_looking_back { return "You can't flip while you're looking back." }
   if not session.is_persons_turn { return "You can only flip on your own turn." }
   if game.seat(game.player).flips_left == 0 { return "You have no flips left." }
   "You can only flip once in a turn."

@@ -2,6 +2,8 @@
 p { margin: 0; color: var(--undecided); font-size: .95rem; line-height: 1.2; text-align: center }
 strong { color: var(--owner, white); font: 600 1.15rem/1 var(--font-heading) }
 
+.past { --owner: white; border-radius: 12px; background: #ffffff14 }
+
 .over {
   border-radius: 12px;
   background: linear-gradient(90deg, transparent, color-mix(in srgb, var(--owner, white) 26%, transparent), transparent);

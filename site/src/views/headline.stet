@@ -11,7 +11,11 @@ pub view Headline() {
   game = session.game
   player = if game.is_over() { game.leader() } else { game.player }
 
-  <div class="headline {player?.name else "drawn"}" class.over={game.is_over()}>
+  <div
+    class="headline {player?.name else "drawn"}"
+    class.past={session.is_looking_back}
+    class.over={game.is_over()}
+  >
     <p class="sr-only" aria-live="polite">
       if session.events.last() is some(event) {
         "{player_name(session.setup, event.player)} {move_sentence(event)}"
@@ -26,6 +30,8 @@ pub view Headline() {
         } else {
           "Truth is spreading from the stones…"
         }
+      } else if session.is_looking_back {
+        <PastMove/>
       } else if game.is_over() {
         <strong>{result_sentence(session.setup, game)}</strong>
       } else {
@@ -35,6 +41,18 @@ pub view Headline() {
     </p>
     if game.is_over() and session.setup is :puzzle(index) { <PuzzleExit index={index}/> }
   </div>
+}
+
+view PastMove() {
+  number = session.shown.moves.size
+
+  if number == 0 {
+    <strong>"The start."</strong>
+    " No move has been made yet."
+  } else if session.events.get(number - 1) is some(event) {
+    <strong>"Move {number} of {session.events.size}."</strong>
+    " {player_name(session.setup, event.player)} {move_sentence(event)}"
+  }
 }
 
 fn advice(game: Game) -> Text {

@@ -1,5 +1,22 @@
-ol { max-height: 13rem; margin: 0; padding: 0; overflow-y: auto; list-style: none }
-li { margin: 0; padding: 3px 0; color: var(--muted-foreground) }
-li:first-child { color: var(--foreground) }
+ol { max-height: 13rem; margin: 0 -8px; padding: 0; overflow-y: auto; list-style: none }
+li { margin: 0 }
+
+.move {
+  display: grid;
+  grid-template-columns: 1.4rem 1fr;
+  align-items: baseline;
+  gap: 6px;
+  width: 100%;
+  padding: 3px 6px;
+  border-radius: 8px;
+  color: var(--muted-foreground);
+  text-align: start;
+  white-space: normal;
+  outline-offset: -2px;
+}
+
+.move:hover { background: #ffffff10 }
+.move[aria-current] { background: #ffffff1c; color: var(--foreground) }
+.ordinal { font-variant-numeric: tabular-nums; text-align: end }
 b { color: var(--owner); font-weight: 600 }
 em { color: var(--foreground) }

@@ -32,7 +32,7 @@ pub view Masthead() {
       if session.setup is :puzzle(index) {
         <button on.click={session.start_puzzle(index)}>"Start over"</button>
       } else {
-        <button class.primary={session.game.is_over()} on.click={@is_dealing = true}>
+        <button class.primary={session.present.is_over()} on.click={@is_dealing = true}>
           "New game"
         </button>
       }

@@ -47,7 +47,7 @@ view Hand(player: Player) {
         class="plain slot"
         aria-label="{sentence(card.front)}. On the back: {sentence(card.back)}."
         aria-pressed={is_own and selection.held_slot == slot}
-        disabled={not is_own}
+        disabled={not is_own or session.is_looking_back}
         on.click={selection.pick_up(slot)}
       >
         <span class="drawn" key={sentence(card.front)}>

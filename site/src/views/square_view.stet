@@ -29,7 +29,7 @@ pub view SquareView(square: Square, is_cursor: Bool, on.reach) {
     }
     on.blur={selection.consider(none)}
   >
-    <span class="name" class.latest={session.record.moves.last()?.square() == square}>
+    <span class="name" class.latest={session.shown.moves.last()?.square() == square}>
       {square_name(square)}
     </span>
     match board.cells[square] {

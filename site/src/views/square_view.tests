@@ -1,14 +1,12 @@
 // When a cascade plays. A page test skips all animations, so test/shouts.py checks how it looks.
 import test_tabs { BrowserTab, becomes_true, css, open_tab, wait }
-import ../helpers { flip, hand_card, lay, open_duel, open_puzzle, square }
+import ../helpers { flip, hand_card, lay, open_duel, open_puzzle, shouters, square }
 import ../rules/opponent { Level }
 
 with test_tabs
 
 // In puzzle 5, flipping B3 turns these from true to false, and E3 from false to true.
 const liars: List<Text> = ["B3", "C3", "D3", "B4", "D4", "B5"]
-
-fn shouters(tab: BrowserTab) -> List<Text> { tab.texts(css(".square:has(.shout) .name")) }
 
 // The cards whose verdicts are held back.
 fn delayed(tab: BrowserTab) -> List<Text> {
