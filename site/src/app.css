@@ -1,5 +1,5 @@
 .page {
-  --board: clamp(400px, min(100dvh - 128px, 100vw - 650px), 820px);
+  --board: clamp(400px, min(100dvh - 164px, 100vw - 650px), 820px);
   --seat: clamp(228px, var(--board) * .41, 320px);
   width: fit-content;
   max-width: 100%;
@@ -15,11 +15,16 @@
 }
 
 .middle { grid-area: middle }
-.notes { grid-area: notes; display: flex; flex-direction: column; gap: 10px; max-height: calc(var(--board) + 48px); overflow-y: auto }
+.notes { grid-area: notes; display: flex; flex-direction: column; gap: 10px; max-height: calc(var(--board) + 84px); overflow-y: auto }
+
+/* Weak spots come and go with each step, and would move the list from under the pointer. */
+@media (min-width: 1061px) {
+  .past > :global(.weak-spots) { order: 1 }
+}
 
 /* On a narrow screen the reasons come straight after the board, while they're showing. */
 @media (max-width: 1060px) {
-  .page { width: auto; max-width: clamp(420px, 100dvh - 330px, 680px); padding-inline: 8px }
+  .page { width: auto; max-width: clamp(420px, 100dvh - 366px, 680px); padding-inline: 8px }
 
   .tabletop {
     grid-template: "blue gold" "middle middle" "hand hand" "notes notes" "other other" / minmax(0, 1fr) minmax(0, 1fr);
@@ -28,4 +33,7 @@
 
   .tabletop:has(:global(.inspector)) { grid-template-areas: "blue gold" "middle middle" "notes notes" "hand hand" "other other" }
   .notes { max-height: none }
+
+  /* When the board is scrolled into sight, the scores above it come too. */
+  .middle { scroll-margin-top: 80px }
 }

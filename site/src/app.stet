@@ -13,6 +13,7 @@ import ./views/masthead { Masthead }
 import ./views/notice { Notice }
 import ./views/puzzle_brief { PuzzleBrief }
 import ./views/seat_view { SeatView }
+import ./views/steps { Steps }
 import ./views/weak_spots { WeakSpots }
 
 view Page() {
@@ -23,9 +24,10 @@ view Page() {
       <tabs.Panel id="modes" class="tabletop">
         <SeatView player={:gold}/>
         <SeatView player={:blue}/>
-        <div class="middle">
+        <div id="middle" class="middle">
           <Headline/>
           <BoardView/>
+          <Steps/>
         </div>
         <Notes/>
       </tabs.Panel>
@@ -34,7 +36,7 @@ view Page() {
 }
 
 view Notes() {
-  <div class="notes">
+  <div class="notes" class.past={session.is_looking_back}>
     if selection.inspected is some(square) {
       <Inspector square={square}/>
       <FlipOffer square={square}/>

@@ -1,6 +1,8 @@
 // Where things are on the screen. These run in Chromium.
 import test_tabs { BrowserTab, css, wait }
-import ./helpers { hand_card, open_duel, open_puzzle, open_save, square }
+import ./helpers {
+  hand_card, lost_game, move_numbered, open_duel, open_game, open_puzzle, open_save, square,
+}
 import ./rules/puzzles { puzzles }
 import ./rules/squares { all_squares, square_name }
 
@@ -116,4 +118,50 @@ test "the longest notice is in sight in either mode, and covers neither the boar
     expect not tab.overflows_horizontally(css("html"))
     for part in [".board", ".own"] { expect not notice.overlaps(tab.bounding_box(css(part))) }
   }
+}
+
+fn is_in_sight(tab: BrowserTab, target: Str, height: Int) -> Bool {
+  box = tab.bounding_box(target)
+  box.y >= -1.0 and box.y + box.height <= F64(height) + 1.0
+}
+
+test "clicking a move brings the board and the steps into sight, and stepping leaves them put" {
+  set_time_limit(120s)
+  tab = open_game(lost_game)
+  for (width, height) in [(320, 568), (375, 667), (768, 1024), (1280, 600), (1440, 900)] {
+    tab.resize(width, height)
+    tab.click(move_numbered(2))
+    wait(1s)
+    before = top_of(tab, css(".steps"))
+    for step in ["Back", "Start", "Forward", "Return to the game"] {
+      for part in [".headline", ".board", ".steps"] { expect is_in_sight(tab, css(part), height) }
+      expect not tab.bounding_box(css(".steps")).overlaps(tab.bounding_box(css(".board")))
+      expect not tab.overflows_horizontally(css("html"))
+      tab.click(step)
+      wait(1s)
+      expect top_of(tab, css(".steps")) == before
+    }
+  }
+}
+
+test "on a phone that's on its side, the steps are in sight with any part of the board" {
+  set_time_limit(120s)
+  tab = open_game(lost_game)
+  tab.resize(844, 390)
+  for name in ["A1", "C3", "E5"] {
+    scroll_page(tab, square(name), 150.0)
+    expect is_in_sight(tab, css(".steps"), 390)
+  }
+}
+
+test "the list of moves uses all the room beside the board, and follows the shown move" {
+  set_time_limit(120s)
+  tab = open_game(lost_game)
+  tab.resize(1280, 700)
+  (list, steps) = (tab.bounding_box(css(".moves")), tab.bounding_box(css(".steps")))
+  expect (list.y + list.height - steps.y - steps.height).abs() <= 4.0
+  expect not is_in_sight(tab, move_numbered(1), 700)
+  for step in ["Start", "Forward"] { tab.click(step) }
+  wait(1s)
+  expect is_in_sight(tab, move_numbered(1), 700)
 }

@@ -35,15 +35,59 @@ test "clicking a move shows the table just after it, and the last move is the pr
   expect tab.texts(css(".inspector h2")) == ["Why B3 is true"]
   expect tab.texts(css(".inspector li b")) == ["B3", "B4"]
 
-  if each(true, false) {
-    tab.reload()
-  } else {
-    tab.press("escape")
-    tab.click(move_numbered(24))
+  tab.click("Forward")
+  expect headline(tab) == "Move 16 of 24. The Skeptic flipped B3: false."
+  expect scores(tab) == "3-6" and tab.texts(css(".flips")) == ["1 flip left", "2 flips left"]
+  expect shouters(tab) == []
+
+  tab.click("Start")
+  expect headline(tab) == "The start. No move has been made yet." and scores(tab) == "0-0"
+  expect tab.count(css(".board .stone")) == 3 and tab.count(css(".laid, .slot:enabled")) == 0
+  expect tab.texts(css(".own .sentence")) == [
+    "The card above is true",
+    "The card above is false",
+    "The card on my right is false",
+    "The card below is true",
+  ]
+
+  match each("return", "reload", "last move") {
+    "return" => tab.click("Return to the game")
+    "reload" => tab.reload()
+    else => tab.click(move_numbered(24))
   }
 
   expect scores(tab) == "4-8" and headline(tab) == "The Skeptic wins, 8 to 4."
   expect tab.stored(:local, save_key) == save
+}
+
+test "the opponent's move joins the list while the start is shown" {
+  tab = open_tab("/")
+  lay(tab, 1, "D3")
+  tab.click("Start")
+  wait(10s)
+  expect tab.texts(css(".history li")) == ["2. The Skeptic laid D1: true.", "1. You laid D3: true."]
+  expect tab.count(css(".laid")) == 0
+  tab.click("Return to the game")
+  expect scores(tab) == "1-1"
+}
+
+test "the steps work by keyboard, stop at either end, and keep the focus there" {
+  tab = open_game(lost_game.up_to(2))
+  for (label, cards) in [("Back", [1, 0, 0]), ("Forward", [1, 2, 2])] {
+    expect not tab.is_disabled(label)
+    tab.focus(label)
+    for count in cards {
+      tab.press("enter")
+      expect tab.count(css(".laid")) == count
+    }
+
+    expect tab.is_disabled(label) and tab.is_focused(label)
+  }
+
+  for (key, count) in [("f", 2), ("s", 0), ("b", 0), ("f", 1), ("r", 2), ("b", 1)] {
+    tab.press(key)
+    expect tab.count(css(".laid")) == count
+  }
 }
 
 // The board, the hands, the scores, the flips and the weak spots.
@@ -110,7 +154,7 @@ test "the opponent's answer leaves the view alone, whichever tab makes it, and i
     expect shouters(tab) == []
   }
 
-  expect headline(tab) == "A new order, and the same verdicts."
+  expect headline(tab) == "Move 14 of 17. A new order, and the same verdicts."
   tab.press("escape")
   expect headline(tab) == "Move 14 of 17. The Skeptic laid A4: true."
 }

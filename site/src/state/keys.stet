@@ -3,11 +3,15 @@ import widgets/shortcuts
 import ./selection
 import ./session
 
-pub type Shortcut = pick_up(slot: Size) | put_down | undo
+pub type Shortcut = pick_up(slot: Size) | put_down | undo | start | back | forward | present
 
 pub const commands: List<shortcuts.Command<Shortcut>> = [
   shortcuts.Command { id: :put_down, label: "Put a card back", keys: "escape" },
   shortcuts.Command { id: :undo, label: "Take back a move", keys: "mod+z" },
+  shortcuts.Command { id: :start, label: "Look at the start", keys: "s" },
+  shortcuts.Command { id: :back, label: "Look back a move", keys: "b" },
+  shortcuts.Command { id: :forward, label: "Look forward a move", keys: "f" },
+  shortcuts.Command { id: :present, label: "Return to the present", keys: "r" },
 ]
 
 live hand_commands = List.filled_by(session.game.seat(session.person).hand.size, slot => {
@@ -26,5 +30,9 @@ pub fn press(event: KeyEvent) {
     :pick_up(slot) => selection.pick_up(slot)
     :put_down => selection.clear()
     :undo => session.undo()
+    :start => session.look_at(0)
+    :back => session.step_back()
+    :forward => session.step_forward()
+    :present => session.return_to_the_game()
   }
 }

@@ -66,6 +66,16 @@ pub fn look_at(count: Size) {
   @revisited = if count < @record.moves.size { @record.up_to(count) } else { none }
 }
 
+pub fn step_back() {
+  if not @shown.moves.is_empty() { look_at(@shown.moves.size - 1) }
+}
+
+pub fn step_forward() {
+  if @is_looking_back { look_at(@shown.moves.size + 1) }
+}
+
+pub fn return_to_the_game() { look_at(@record.moves.size) }
+
 pub fn can_play(move: Move) -> Bool {
   not @is_looking_back and @is_persons_turn and @game.allows(move)
 }

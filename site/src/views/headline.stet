@@ -22,6 +22,7 @@ pub view Headline() {
       }
     </p>
     <p role="status">
+      if session.is_looking_back { <strong>{past_heading()}</strong> " " }
       if selection.is_peeking {
         "These are the backs of the cards."
       } else if selection.attention is :rechecking(recheck) {
@@ -31,7 +32,7 @@ pub view Headline() {
           "Truth is spreading from the stones…"
         }
       } else if session.is_looking_back {
-        <PastMove/>
+        {past_move()}
       } else if game.is_over() {
         <strong>{result_sentence(session.setup, game)}</strong>
       } else {
@@ -43,16 +44,14 @@ pub view Headline() {
   </div>
 }
 
-view PastMove() {
+fn past_heading() -> Text {
   number = session.shown.moves.size
+  if number == 0 { "The start." } else { "Move {number} of {session.record.moves.size}." }
+}
 
-  if number == 0 {
-    <strong>"The start."</strong>
-    " No move has been made yet."
-  } else if session.events.get(number - 1) is some(event) {
-    <strong>"Move {number} of {session.events.size}."</strong>
-    " {player_name(session.setup, event.player)} {move_sentence(event)}"
-  }
+fn past_move() -> Text {
+  event = session.shown.events().last() else return "No move has been made yet."
+  "{player_name(session.setup, event.player)} {move_sentence(event)}"
 }
 
 fn advice(game: Game) -> Text {

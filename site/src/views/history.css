@@ -1,4 +1,7 @@
-ol { max-height: 13rem; margin: 0 -8px; padding: 0; overflow-y: auto; list-style: none }
+/* The list takes the room that the other notes leave, and scrolls once that's full. */
+.moves { grid-template-rows: auto minmax(0, 1fr) }
+.moves:has(li:nth-child(4)) { min-height: 9rem }
+ol { margin: 0 -8px; padding: 0; overflow-y: auto; list-style: none }
 li { margin: 0 }
 
 .move {

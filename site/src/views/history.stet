@@ -4,9 +4,18 @@ import ../state/session
 import ../words/game_words { cascade_sentence, move_sentence, player_name }
 
 pub view History() {
+  // On a narrow screen the list doesn't scroll, so this would scroll the board out of sight.
+  task keep_the_shown_move_in_sight {
+    restart on session.shown
+
+    if Window.matches_media("(min-width: 1061px)") {
+      Window.scroll_into_view("move-{max(session.shown.moves.size, 1)}")
+    }
+  }
+
   if session.events.is_empty() { return }
 
-  <section class="note" aria-label="Moves">
+  <section class="note moves" aria-label="Moves">
     <h2>"Moves"</h2>
     <ol class="history" reversed>
       for event in session.events.reversed() { <Entry event={event}/> }
@@ -21,7 +30,10 @@ view Entry(event: Event) {
     <button
       class="plain move"
       aria-current={if event.number == session.shown.moves.size { "step" } else { none }}
-      on.click={session.look_at(event.number)}
+      on.click={
+        session.look_at(event.number)
+        Window.scroll_into_view("middle")
+      }
     >
       <span class="ordinal">"{event.number}. "</span>
       <span>

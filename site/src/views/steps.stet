@@ -1,0 +1,19 @@
+// The buttons that step through a game's moves.
+import ../state/session
+
+pub view Steps() {
+  is_at_start = session.shown.moves.is_empty()
+  is_at_end = not session.is_looking_back
+
+  <div class="steps" role="group" aria-label="Look back">
+    <Step label="Start" is_off={is_at_start} on.press={session.look_at(0)}/>
+    <Step label="Back" is_off={is_at_start} on.press={session.step_back()}/>
+    <Step label="Forward" is_off={is_at_end} on.press={session.step_forward()}/>
+    <Step label="Return to the game" is_off={is_at_end} on.press={session.return_to_the_game()}/>
+  </div>
+}
+
+// `disabled` would drop the keyboard's focus on reaching either end of the game.
+view Step(label: Str, is_off: Bool, on.press) {
+  <button class="small" aria-disabled={is_off} on.click={on.press()}>{label}</button>
+}
