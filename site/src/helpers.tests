@@ -75,6 +75,10 @@ pub fn open_game(duel: Record) -> BrowserTab { open_save(json.encode(Progress { 
 // A move in the list.
 pub fn move_numbered(number: Int) -> Text { css("#move-{number} .move") }
 
+pub fn play_from_here(tab: BrowserTab) {
+  for target in ["Play from here", "Drop and play"] { tab.click(target) }
+}
+
 pub fn headline(tab: BrowserTab) -> Text { tab.texts(css(".headline [role=status]")).join("") }
 pub fn shouters(tab: BrowserTab) -> List<Text> { tab.texts(css(".square:has(.shout) .name")) }
 

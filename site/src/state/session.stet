@@ -93,6 +93,12 @@ pub fn undo() {
   go_to(earlier)
 }
 
+pub fn play_from_here() {
+  earlier = @revisited else return
+  selection.clear()
+  go_to(earlier)
+}
+
 pub fn start_duel(opener: Player, rival: Level?) {
   start(:duel(u32(Random.below(1 << 32)), opener, rival))
 }

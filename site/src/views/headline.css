@@ -2,7 +2,9 @@
 p { margin: 0; color: var(--undecided); font-size: .95rem; line-height: 1.2; text-align: center }
 strong { color: var(--owner, white); font: 600 1.15rem/1 var(--font-heading) }
 
-.past { --owner: white; border-radius: 12px; background: #ffffff14 }
+.past { --owner: white; justify-content: space-between; gap: 6px; padding: 0 6px 0 12px; border-radius: 12px; background: #ffffff14 }
+
+.past p { text-align: start }
 
 .over {
   border-radius: 12px;

@@ -5,6 +5,7 @@ import ../rules/statements { Verdict }
 import ../state/selection
 import ../state/session
 import ../words/game_words { move_sentence, player_name, result_sentence, turn_heading }
+import ./play_from_here { PlayFromHere }
 import ./puzzle_brief { PuzzleExit }
 
 pub view Headline() {
@@ -40,6 +41,7 @@ pub view Headline() {
         " {advice(game)}"
       }
     </p>
+    if session.is_looking_back { <PlayFromHere/> }
     if game.is_over() and session.setup is :puzzle(index) { <PuzzleExit index={index}/> }
   </div>
 }

@@ -1,0 +1,3 @@
+.small { flex: none }
+form { gap: 10px }
+h2, p { margin: 0 }
