@@ -40,6 +40,14 @@ pub fn Game.seat(self, player: Player) -> read Seat {
   if player == :blue { @blue } else { @gold }
 }
 
+// All that the players can see of the game.
+pub fn Game.without_piles(self) -> Game {
+  claim result.board == @board and result.player == @player and result.has_flipped == @has_flipped
+  claim every player: Player { result.seat(player) == Seat { ..@seat(player), pile: [] } }
+
+  Game { ..copy self, blue: Seat { ..@blue, pile: [] }, gold: Seat { ..@gold, pile: [] } }
+}
+
 pub fn Game.empty_count(self) -> Size { @board.cells.count(cell => cell is :empty) }
 
 pub fn Game.is_over(self) -> Bool { @seat(@player).hand.is_empty() or @empty_count() == 0 }

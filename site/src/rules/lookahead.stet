@@ -88,3 +88,49 @@ pub proof fn leads_are_bounded(game: Game, move: Move, player: Player, lead: Int
     leads_are_bounded(next, reply, player, lead, turns_left)
   }
 }
+
+// The two games differ at most in the cards that are still to be drawn.
+pub spec fn look_alike(one: Game, other: Game) -> Bool {
+  one.board == other.board
+    and one.player == other.player
+    and one.has_flipped == other.has_flipped
+    and every player: Player { holds_the_same(one, other, player) }
+}
+
+spec fn holds_the_same(one: Game, other: Game, player: Player) -> Bool {
+  one.seat(player).hand == other.seat(player).hand
+    and one.seat(player).flips_left == other.seat(player).flips_left
+}
+
+// A card that's drawn can't be laid before the other player has answered, so it can't matter to a
+// search of a turn each.
+pub proof fn piles_are_out_of_reach(
+  one: Game,
+  other: Game,
+  move: Move,
+  player: Player,
+  lead: Int,
+  turns: Int,
+) {
+  require one.board == other.board, one.player == other.player, one.has_flipped == other.has_flipped
+  require holds_the_same(one, other, one.player), one.allows(move), 1 <= turns <= 2
+  require turns == 1
+    or (holds_the_same(one, other, one.player.other())
+      and one.seat(one.player.other()).hand.size > 0)
+  claim other.allows(move)
+    and is_sure_of(one, move, player, lead, turns) == is_sure_of(other, move, player, lead, turns)
+  decreases (turns, Int(not one.has_flipped))
+
+  (next, other_next) = (one.after(move), other.after(move))
+  turns_left = turns - Int(move is :lay(_, _))
+  if turns_left <= 0 { return }
+  prove every reply: Move { next.allows(reply) == other_next.allows(reply) }
+  prove every reply: Move {
+    if next.allows(reply) {
+      is_sure_of(next, reply, player, lead, turns_left)
+        == is_sure_of(other_next, reply, player, lead, turns_left)
+    }
+  } by {
+    piles_are_out_of_reach(next, other_next, reply, player, lead, turns_left)
+  }
+}

@@ -1,6 +1,7 @@
 // A game, kept as how it began and the moves since. That's all that has to be saved, and the rest
 // is worked out again from it.
 import json { Json }
+import ./advice { Turn, advise, is_hard_to_beat, is_legal_and_exact, wastes_no_flip }
 import ./cards { Player }
 import ./cascades { Change, changes }
 import ./deal { deal }
@@ -64,16 +65,16 @@ pub fn Record.up_to(self, count: Size) -> Record {
 
 // Whether this game once stood as `past` does, and has gone on since.
 pub fn Record.has_passed(self, past: Record) -> Bool {
-  claim result == any count in 0..@moves.size { @up_to(count) == past }
+  claim result
+    == (@setup == past.setup and any count in 0..@moves.size { @moves[..count] == past.moves })
 
   past.moves.size < @moves.size and @up_to(past.moves.size) == past
 }
 
-// A move puts the position that was on the table into the past, and alters none that's there.
-pub proof fn the_past_stays_as_it_was(record: Record, move: Move, count: Size) {
-  require count <= record.moves.size
-  claim record.after(move).up_to(record.moves.size) == record
-  claim record.after(move).up_to(count) == record.up_to(count)
+// Whatever has been played since, looking back gives just the game that was on the table then.
+pub proof fn the_past_stays_as_it_was(earlier: Record, since: [Move], now: Record) {
+  require now.setup == earlier.setup, now.moves == earlier.moves + since
+  claim if now.up_to(earlier.moves.size) returns past { past == earlier }
 }
 
 // The move that the page makes now, if it's the page's turn.
@@ -90,9 +91,24 @@ pub fn Record.page_move(self) -> Move? {
   level = try @setup.rival()
   game = @game()
   if game.is_over() or @setup.is_person(game.player) { return none }
+  choose(game, level, @seed()).move
+}
 
-  // It always answers the same moves in the same way, so two tabs can't disagree.
-  choose(game, level, @moves.sum(move => move.square())).move
+// The same moves are always answered in the same way, so two tabs can't disagree.
+fn Record.seed(self) -> Int { @moves.sum(move => move.square()) }
+
+// The advised turn, or what's left of it after a flip. Only a duel that isn't over has one.
+pub fn Record.advice(self) -> Turn? {
+  claim (result is none) == (@setup is :puzzle(_) or @game().is_over())
+  claim if result is some(turn) {
+    is_legal_and_exact(@game(), turn)
+      and is_hard_to_beat(@game(), turn)
+      and wastes_no_flip(@game(), turn)
+  }
+
+  game = @game()
+  if @setup is :puzzle(_) or game.is_over() { return none }
+  advise(game, @seed())
 }
 
 // Moves are numbered from 1. `verdict` is what the card that was laid or flipped came out as.
