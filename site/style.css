@@ -12,6 +12,7 @@
   --true: #62e0a4;
   --false: #ff7a78;
   --undecided: #b9c2d3;
+  --advice: #f9a8f0;
 }
 
 body { min-height: 100dvh; background: var(--night) radial-gradient(ellipse at 50% 0, #17233a, var(--night) 70%) no-repeat }

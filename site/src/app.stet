@@ -4,6 +4,7 @@ import ./state/selection
 import ./state/session
 import ./views/board_tools { BoardTools }
 import ./views/board_view { BoardView }
+import ./views/coach_view { CoachView }
 import ./views/flip_offer { FlipOffer }
 import ./views/guide { Welcome }
 import ./views/headline { Headline }
@@ -37,6 +38,7 @@ view Page() {
 
 view Notes() {
   <div class="notes" class.past={session.is_looking_back}>
+    if session.setup is :duel(_, _, _) { <CoachView/> }
     if selection.inspected is some(square) {
       <Inspector square={square}/>
       <FlipOffer square={square}/>

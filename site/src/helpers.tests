@@ -79,6 +79,16 @@ pub fn play_from_here(tab: BrowserTab) {
   for target in ["Play from here", "Drop and play"] { tab.click(target) }
 }
 
+// The advice in words.
+pub fn advice(tab: BrowserTab) -> List<Text> { tab.texts(css(".advice")) }
+
+// What's marked: any square to flip, the card, and its square.
+pub fn marked(tab: BrowserTab) -> List<Text> {
+  tab.texts(css(".square:has(.laid):has(.advised) .name"))
+    + tab.texts(css(".slot.advised .sentence"))
+    + tab.texts(css(".square:has(.vacancy):has(.advised) .name"))
+}
+
 pub fn headline(tab: BrowserTab) -> Text { tab.texts(css(".headline [role=status]")).join("") }
 pub fn shouters(tab: BrowserTab) -> List<Text> { tab.texts(css(".square:has(.shout) .name")) }
 

@@ -8,6 +8,7 @@ import ../rules/opponent { Level }
 import ../rules/progress { Mode, Progress, read_save }
 import ../rules/puzzles { PuzzleIndex }
 import ../rules/record { Record, Setup }
+import ./coach
 import ./selection
 
 // The page takes its time, so that each move can be followed, and a cascade can finish.
@@ -62,6 +63,7 @@ var followed = @record
 pub fn look_at(count: Size) {
   if count > @record.moves.size or count == @shown.moves.size { return }
   selection.clear()
+  coach.drop_hint()
   end_cascade()
   @revisited = if count < @record.moves.size { @record.up_to(count) } else { none }
 }
@@ -134,6 +136,7 @@ fn change_save(make_change: pure fn(edit Progress)) {
 
 fn follow_the_game() {
   if @record == @followed { return }
+  coach.drop_hint()
   if not @record.has_passed(@shown) { @revisited = none }
 
   // A move plays its cascade whichever tab made it, since any of them may make the opponent's.

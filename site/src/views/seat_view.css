@@ -30,6 +30,7 @@ p { margin: 0 }
 .slot:enabled[aria-pressed="true"] { translate: 0 -6px }
 .slot[aria-pressed="true"] .drawn { rotate: -3deg; box-shadow: 0 0 0 3px white, 0 0 22px 4px var(--owner) }
 .drawn { display: block; border-radius: 10%; transition: rotate .15s, box-shadow .15s; animation: draw .4s ease-out }
+.advised .drawn { outline: 3px solid var(--advice); outline-offset: 3px }
 .back { display: block; margin: 12px -8px 0; color: var(--muted-foreground); font-size: .7rem; line-height: 1.1; text-align: center }
 
 @keyframes draw { from { opacity: 0; translate: 0 16px } }

@@ -1,6 +1,7 @@
 // A player's score and hand. Both hands are open.
 import icons { Icon }
 import ../rules/cards { Player }
+import ../state/coach
 import ../state/selection
 import ../state/session
 import ../words/game_words { player_name }
@@ -45,6 +46,7 @@ view Hand(player: Player) {
     for slot, card in session.game.seat(player).hand key slot {
       <button
         class="plain slot"
+        class.advised={is_own and coach.advised?.slot == slot}
         aria-label="{sentence(card.front)}. On the back: {sentence(card.back)}."
         aria-pressed={is_own and selection.held_slot == slot}
         disabled={not is_own or session.is_looking_back}

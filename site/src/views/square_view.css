@@ -9,7 +9,7 @@
   transition: opacity .2s;
 }
 
-.faded:not(:hover, :focus-visible, :has(.omen)) { opacity: .35 }
+.faded:not(:hover, :focus-visible, :has(.omen, .advised)) { opacity: .35 }
 
 .name {
   position: absolute;
@@ -62,6 +62,20 @@
   color: var(--night);
   font: 700 clamp(9px, 1.7vmin, 13px)/1.3 var(--font-sans);
   white-space: nowrap;
+}
+
+.advised { position: absolute; inset: 2%; border: 3px solid var(--advice); border-radius: 14% }
+
+.advised b {
+  position: absolute;
+  z-index: 2;
+  top: -8px;
+  right: 4%;
+  padding: 0 6px;
+  border-radius: 99px;
+  background: var(--advice);
+  color: var(--night);
+  font: 700 clamp(10px, 1.7vmin, 13px)/1.3 var(--font-sans);
 }
 
 .latest { background: white; color: var(--night) }

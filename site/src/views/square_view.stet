@@ -3,6 +3,7 @@ import icons { Icon }
 import ../rules/board { Board }
 import ../rules/cards { Laid }
 import ../rules/squares { Square, square_name }
+import ../state/coach
 import ../state/selection
 import ../state/session
 import ../words/game_words { player_name }
@@ -36,6 +37,11 @@ pub view SquareView(square: Square, is_cursor: Bool, on.reach) {
       :empty => <Vacancy square={square}/>
       :stone(is_true) => <Stone is_true={is_true}/>
       :card(laid) => <LaidCard square={square} laid={laid}/>
+    }
+    if coach.advised is some(turn) and (turn.flip == square or turn.square == square) {
+      <span class="advised">
+        <b>if turn.flip == square { "flip" } else { "lay" }</b>
+      </span>
     }
   </button>
 }
