@@ -1,11 +1,16 @@
 // What a turn is worth, and the one that the Inquisitor would play.
 import ./game { Game, Move }
 import ./lookahead { is_capped, is_sure_of, look_alike, piles_are_out_of_reach }
-import ./opponent { choose }
+import ./opponent { choose, lead_after }
 import ./squares { Square }
 
 // A turn is a lay, with any flip before it. The card that's laid is in `slot`.
 pub data Turn { flip: Square?, slot: Size, square: Square, worth: Int }
+
+pub fn Turn.moves(self) -> List<Move> {
+  lay = Move.lay(@slot, @square)
+  if @flip is some(square) { [:flip(square), lay] } else { [lay] }
+}
 
 // The turn can be played, and leaves its player just that lead after the other's best answer.
 pub spec fn is_legal_and_exact(game: Game, turn: Turn) -> Bool {
@@ -21,6 +26,15 @@ spec fn is_worth(game: Game, lay: Move, worth: Int) -> Bool {
   game.allows(lay)
     and is_sure_of(game, lay, game.player, worth, 2)
     and is_capped(game, lay, worth, 2)
+}
+
+// A turn that someone chose, with its worth.
+pub fn weigh(game: Game, flip: Square?, slot: Size, square: Square) -> Turn {
+  claim result.flip == flip and result.slot == slot and result.square == square
+  claim is_legal_and_exact(game, result)
+
+  ready = if flip is some(flipped) { game.after(:flip(flipped)) } else { copy game }
+  Turn { flip, slot, square, worth: lead_after(ready, :lay(slot, square), 2) }
 }
 
 // No turn is worth more, except by a flip that's being kept because it would gain less than three.

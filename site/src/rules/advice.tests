@@ -8,11 +8,6 @@ import ./squares { square_named }
 
 fn advice_at(record: Record) -> Turn { record.advice() else panic("there's no advice") }
 
-pub fn moves_of(turn: Turn) -> List<Move> {
-  lay = Move.lay(turn.slot, turn.square)
-  if turn.flip is some(square) { [:flip(square), lay] } else { [lay] }
-}
-
 // A duel between friends, played at random until that many squares are empty.
 pub fn random_duel(seed: Int, empty: Int) -> Record {
   var rng = random.new(seed)
@@ -84,7 +79,7 @@ test "the advised turn is the model's best, unless its flip gains too little to 
   (seed, empty) = (each(0..4), each(1, 2, 4, 5))
   record = random_duel(seed, empty)
   (game, advice) = (record.game(), advice_at(record))
-  expect advice.worth == worth_by_model(game, moves_of(advice))
+  expect advice.worth == worth_by_model(game, advice.moves())
 
   worths = all_turns(game).map(turn => (turn.size, worth_by_model(game, turn)))
   best = worths.map(((_, worth)) => worth).max() else panic("no turn")
@@ -109,7 +104,7 @@ test "the advised turn is the Inquisitor's own, whoever the opponent is, and hol
     }
 
     advice = advice_at(Record { setup: :duel(u32(seed), :gold, Level.gossip), moves: record.moves })
-    for move in moves_of(advice) {
+    for move in advice.moves() {
       expect record.page_move() == move
       record = record.after(move)
       if move is :flip(_) {

@@ -59,6 +59,14 @@ pub fn choose(game: Game, level: Level, seed: Int) -> Plan {
   if flip.lead - lay.lead >= flip_price(game, level) { flip } else { lay }
 }
 
+// The largest lead that a move makes sure of, when that many turns have ended.
+pub fn lead_after(game: Game, move: Move, turns: Size) -> Int {
+  require game.allows(move)
+  claim is_sure_of(game, move, game.player, result, turns) and is_capped(game, move, result, turns)
+
+  best_plan(game, [move], turns).lead
+}
+
 // What a flip has to gain to be worth spending, by the rules in README.md.
 spec fn least_gain(game: Game, level: Level) -> Int {
   if level == :gossip or game.is_last_call_for_flips() { 1 } else { 3 }
