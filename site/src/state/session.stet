@@ -135,6 +135,7 @@ fn change_save(make_change: pure fn(edit Progress)) {
 }
 
 fn follow_the_game() {
+  coach.follow_the_duel(@save.value.duel)
   if @record == @followed { return }
   coach.drop_hint()
   if not @record.has_passed(@shown) { @revisited = none }

@@ -1,24 +1,52 @@
-// The note that gives advice in a duel.
+// The note that gives advice in a duel: a hint while it's under way, and a review once it's over.
 import icons { Icon }
+import ../rules/advice { Turn }
+import ../rules/review { Finding }
 import ../state/coach
 import ../state/selection
 import ../state/session
-import ../words/advice_words { hint_sentence, worth_sentence }
+import ../words/advice_words { advice_sentence, played_sentence, worth_sentence }
+import ../words/game_words { player_name }
 
 pub view CoachView() {
+  task show_where_a_review_ends {
+    restart on coach.marks
+
+    if coach.lesson is not none { show_the_advice() }
+  }
+
   // A chain needs the room, but advice stays, since a card has to be clicked to be flipped.
   if selection.inspected is not none and coach.advised is none { return }
-  if session.present.is_over() { return }
 
-  <section id="coach" class="note coach" aria-label="Advice">
-    <HintButton/>
+  <section id="coach" class="note coach" class.marked={not coach.marks.is_empty()} aria-label="Advice" tabindex="-1">
+    if not session.present.is_over() {
+      <HintButton/>
+    } else if coach.stage is :not_asked {
+      <button class="small" on.click={coach.review_the_game()}>
+        <Icon name={icons.search}/>
+        "Review the game"
+      </button>
+    } else if coach.stage is :working(done, total) {
+      <label>
+        "Reviewing turn {done + 1} of {total}…"
+        <progress value={done} max={total}></progress>
+      </label>
+    }
     <div role="status">
-      if coach.hint is some(turn) {
-        <p class="advice">{hint_sentence(session.game, turn)}</p>
-        <small>{worth_sentence(session.game)}</small>
+      if coach.lesson is some(mark) {
+        <Lesson mark={mark}/>
+      } else if coach.hint is some(turn) {
+        <Advice turn={turn}/>
+      } else if coach.stage is :finished(marks) {
+        <Summary count={marks.size}/>
       }
     </div>
   </section>
+}
+
+// Where there isn't room for both, the board wins.
+pub fn show_the_advice() {
+  for id in ["coach", "middle"] { Window.scroll_into_view(id) }
 }
 
 view HintButton() {
@@ -27,10 +55,33 @@ view HintButton() {
     disabled={not coach.can_hint}
     on.click={
       coach.give_hint()
-      for id in ["coach", "middle"] { Window.scroll_into_view(id) }
+      show_the_advice()
     }
   >
     <Icon name={icons.lightbulb}/>
     "Hint"
   </button>
+}
+
+view Advice(turn: Turn) {
+  <p class="advice">{advice_sentence(session.game, turn)}</p>
+  <small>{worth_sentence(session.game)}</small>
+}
+
+view Lesson(mark: Finding) {
+  name = player_name(session.setup, session.game.player)
+
+  <h2>"Move {mark.number} cost {mark.cost()}"</h2>
+  <p>"{name} {played_sentence(session.game, mark.played)}"</p>
+  <Advice turn={mark.advised}/>
+}
+
+view Summary(count: Size) {
+  if count == 0 {
+    <h2>"No turn cost anything"</h2>
+  } else {
+    <h2>"{count.with_noun("turn", "turns")} cost something"</h2>
+    <p>"Choose a mark in the list of moves, to see what would have been better."</p>
+  }
+  <p>"The review looks only one answer ahead."</p>
 }

@@ -2,7 +2,7 @@
 .moves { grid-template-rows: auto minmax(0, 1fr) }
 .moves:has(li:nth-child(4)) { min-height: 9rem }
 ol { margin: 0 -8px; padding: 0; overflow-y: auto; list-style: none }
-li { margin: 0 }
+li { display: flex; align-items: start; gap: 4px; margin: 0 }
 
 .move {
   display: grid;
@@ -20,6 +20,19 @@ li { margin: 0 }
 
 .move:hover { background: #ffffff10 }
 .move[aria-current] { background: #ffffff1c; color: var(--foreground) }
+
+.cost {
+  flex: none;
+  margin: 1px 2px 1px 0;
+  padding: 2px 8px;
+  border-radius: 99px;
+  background: color-mix(in srgb, var(--advice) 16%, transparent);
+  color: var(--advice);
+  font-weight: 600;
+  outline-offset: -2px;
+}
+
+.cost:hover, .cost[aria-pressed="true"] { background: var(--advice); color: var(--night) }
 .ordinal { font-variant-numeric: tabular-nums; text-align: end }
 b { color: var(--owner); font-weight: 600 }
 em { color: var(--foreground) }

@@ -1,7 +1,9 @@
 // What has happened so far, newest first. Each move leads to the table as it stood just after it.
 import ../rules/record { Event }
+import ../state/coach
 import ../state/session
 import ../words/game_words { cascade_sentence, move_sentence, player_name }
+import ./coach_view { show_the_advice }
 
 pub view History() {
   // On a narrow screen the list doesn't scroll, so this would scroll the board out of sight.
@@ -10,6 +12,7 @@ pub view History() {
 
     if Window.matches_media("(min-width: 1061px)") {
       Window.scroll_into_view("move-{max(session.shown.moves.size, 1)}")
+      if coach.lesson is some(mark) { Window.scroll_into_view("move-{mark.number}") }
     }
   }
 
@@ -42,5 +45,18 @@ view Entry(event: Event) {
         if not others.is_empty() { <em>" {cascade_sentence(others, "turned")}"</em> }
       </span>
     </button>
+    if coach.marks.first_where(mark => mark.number == event.number) is some(mark) {
+      <button
+        class="plain cost"
+        aria-label="Move {mark.number} cost {mark.cost()}"
+        aria-pressed={coach.lesson == mark}
+        on.click={
+          session.look_at(mark.start)
+          show_the_advice()
+        }
+      >
+        "cost {mark.cost()}"
+      </button>
+    }
   </li>
 }

@@ -4,8 +4,13 @@ import ../rules/game { Game }
 import ../rules/squares { square_name }
 import ./statement_words { sentence }
 
-pub fn hint_sentence(game: Game, turn: Turn) -> Text {
+pub fn advice_sentence(game: Game, turn: Turn) -> Text {
   "The advice is to {turn_phrase(game, turn, "flip", "lay")}, which is worth {signed(turn.worth)}."
+}
+
+// This follows the player's name.
+pub fn played_sentence(game: Game, turn: Turn) -> Text {
+  "{turn_phrase(game, turn, "flipped", "laid")}, which was worth {signed(turn.worth)}."
 }
 
 // What a worth means, since a bare number wouldn't say.
