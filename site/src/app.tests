@@ -544,3 +544,10 @@ test "the Gossip spends both flips at once, and your cards are then said to be s
   expect tab.texts(css(".flips")) == ["0 flips left", "2 flips left"]
   expect tab.is_visible("The Gossip can't flip again, so your true cards are safe.")
 }
+
+test "the rules explain looking back, hints and reviews" {
+  tab = open_tab("/")
+  tab.click("Rules")
+  expect tab.texts(css(".rules ul b"))
+    == ["Look back", "Play from here", "A turn's worth", "Hint", "Review the game"]
+}

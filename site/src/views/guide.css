@@ -10,3 +10,5 @@ figcaption { margin-top: 10px; color: var(--undecided); font-size: .875rem }
 ol { margin: 0; padding-left: 1.2em; color: var(--undecided) }
 li { margin: 0 0 10px }
 b { color: var(--paper) }
+h3 { margin: 0; font: 600 1.25rem/1.2 var(--font-heading) }
+ul { padding: 0; color: var(--undecided); list-style: none }

@@ -70,6 +70,33 @@ pub view Rules(on.close) {
         <shortcuts.Sheet commands={keys.commands}/>
       </div>
     </div>
+    <Learning/>
     <button class="primary" on.click={on.close()}>"Back to the table"</button>
   </dialog.Dialog>
+}
+
+view Learning() {
+  <h3>"Learning from a game"</h3>
+  <ul class="halves">
+    <li>
+      <b>"Look back"</b>
+      " by clicking a move in the list, or with Start, Back and Forward. You see the table as it stood then, and can't lay, flip, undo or get a hint until you return to the game. Your opponent plays on meanwhile."
+    </li>
+    <li>
+      <b>"Play from here"</b>
+      " makes the position that you're seeing the present, with the same cards still to be drawn. The later moves are dropped for good, but a solved puzzle stays solved."
+    </li>
+    <li>
+      <b>"A turn's worth"</b>
+      " is its player's lead in true cards after the other's best answer, flip included, or at the end if the board is full. A turn is a lay, with any flip before it."
+    </li>
+    <li>
+      <b>"Hint"</b>
+      " advises the turn that the Inquisitor would play in your seat in a duel. So it keeps a flip until that gains three, or until its last turns. It can't see the cards still to be drawn."
+    </li>
+    <li>
+      <b>"Review the game"</b>
+      " once a duel is over. A turn's cost is the advised turn's worth less its own, and never below zero. Each of yours that cost something gets a mark, which you can choose to see what was better. It looks only one answer ahead."
+    </li>
+  </ul>
 }
