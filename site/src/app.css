@@ -17,9 +17,10 @@
 .middle { grid-area: middle }
 .notes { grid-area: notes; display: flex; flex-direction: column; gap: 10px; max-height: calc(var(--board) + 84px); overflow-y: auto }
 
-/* Weak spots come and go with each step, and would move the list from under the pointer. */
+/* In the past the list comes first. Weak spots change with each step, and would move it about. */
 @media (min-width: 1061px) {
   .past > :global(.weak-spots) { order: 1 }
+  .past > :global(.moves:has(li:nth-child(7))) { min-height: 15rem }
 }
 
 /* On a narrow screen the reasons come straight after the board, while they're showing. */
@@ -33,6 +34,9 @@
 
   .tabletop:has(:global(.inspector)) { grid-template-areas: "blue gold" "middle middle" "notes notes" "hand hand" "other other" }
   .notes { max-height: none }
+
+  /* During play the other hand is below the list, so there's no room to spare. */
+  .tabletop:has(:global(.hand:not(.own))) .notes:not(.past) :global(.history) { max-height: 13rem }
 
   /* When the board is scrolled into sight, the scores above it come too. */
   .middle { scroll-margin-top: 80px }

@@ -1,8 +1,11 @@
 // Where things are on the screen. These run in Chromium.
-import test_tabs { BrowserTab, css, wait }
+import json
+import test_tabs { BrowserTab, css, open_blank_tab, wait }
 import ./helpers {
-  hand_card, lost_game, move_numbered, open_duel, open_game, open_puzzle, open_save, square,
+  hand_card, lost_game, move_numbered, open_duel, open_game, open_puzzle, open_save, save_key,
+  square,
 }
+import ./rules/progress { Progress }
 import ./rules/puzzles { puzzles }
 import ./rules/squares { all_squares, square_name }
 
@@ -164,4 +167,26 @@ test "the list of moves uses all the room beside the board, and follows the show
   for step in ["Start", "Forward"] { tab.click(step) }
   wait(1s)
   expect is_in_sight(tab, move_numbered(1), 700)
+}
+
+test "a review's marks are inside the list, and its advice is in sight with the board" {
+  set_time_limit(120s)
+  (width, height) = each((375, 667), (1280, 640))
+  tab = open_blank_tab()
+  if width < 1000 { tab.add_touch_screen() }
+  tab.resize(width, height)
+  tab.store(:local, save_key, json.encode(Progress { duel: lost_game }))
+  tab.visit("/")
+  for target in ["Review the game", "Move 7 cost 1"] {
+    tab.click(target)
+    wait(1s)
+    for part in [".board", ".steps", ".slot.advised", ".advice"] {
+      expect is_in_sight(tab, css(part), height)
+    }
+
+    expect not tab.overflows_horizontally(css(".history"))
+  }
+
+  tab.resize(320, 568)
+  for part in ["html", ".steps", ".history"] { expect not tab.overflows_horizontally(css(part)) }
 }

@@ -23,6 +23,7 @@ pub view BoardView() {
   }
 
   <div
+    id="board"
     class="board"
     role="group"
     aria-label="Board"

@@ -1,6 +1,7 @@
 .note.coach { gap: 0; padding: 10px; flex: none; align-content: start; outline: none }
 button { width: 100% }
-[role="status"]:has(p) { display: grid; gap: 4px; padding: 8px 6px 2px }
+[role="status"]:has(p) { display: grid; gap: 4px; padding: 2px 6px }
+button + [role="status"]:has(p) { margin-top: 6px }
 .note p.advice { color: var(--advice) }
 label { padding: 0 6px 4px }
 progress { width: 100% }

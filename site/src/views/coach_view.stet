@@ -16,7 +16,8 @@ pub view CoachView() {
   }
 
   // A chain needs the room, but advice stays, since a card has to be clicked to be flipped.
-  if selection.inspected is not none and coach.advised is none { return }
+  has_news = coach.advised is not none or coach.stage is :working(_, _)
+  if selection.inspected is not none and not has_news { return }
 
   <section id="coach" class="note coach" class.marked={not coach.marks.is_empty()} aria-label="Advice" tabindex="-1">
     if not session.present.is_over() {
@@ -46,7 +47,7 @@ pub view CoachView() {
 
 // Where there isn't room for both, the board wins.
 pub fn show_the_advice() {
-  for id in ["coach", "middle"] { Window.scroll_into_view(id) }
+  for id in ["coach", "board"] { Window.scroll_into_view(id) }
 }
 
 view HintButton() {

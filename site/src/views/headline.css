@@ -15,3 +15,8 @@ strong { color: var(--owner, white); font: 600 1.15rem/1 var(--font-heading) }
 .over strong { font-size: 1.4rem }
 
 @keyframes unfurl { from { opacity: 0; scale: .6 } }
+
+@media (max-width: 560px) {
+  .past p { font-size: .85rem }
+  .past strong { font-size: 1rem }
+}

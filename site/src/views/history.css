@@ -9,7 +9,8 @@ li { display: flex; align-items: start; gap: 4px; margin: 0 }
   grid-template-columns: 1.4rem 1fr;
   align-items: baseline;
   gap: 6px;
-  width: 100%;
+  flex: 1;
+  min-width: 0;
   padding: 3px 6px;
   border-radius: 8px;
   color: var(--muted-foreground);

@@ -6,21 +6,24 @@ import ../words/game_words { cascade_sentence, move_sentence, player_name }
 import ./coach_view { show_the_advice }
 
 pub view History() {
-  // On a narrow screen the list doesn't scroll, so this would scroll the board out of sight.
-  task keep_the_shown_move_in_sight {
-    restart on session.shown
+  live seen: Size? = if session.is_looking_back { session.shown.moves.size } else { none }
 
-    if Window.matches_media("(min-width: 1061px)") {
-      Window.scroll_into_view("move-{max(session.shown.moves.size, 1)}")
-      if coach.lesson is some(mark) { Window.scroll_into_view("move-{mark.number}") }
-    }
+  task keep_the_shown_move_in_sight {
+    restart on @seen
+
+    number = @seen else return Window.scroll("history", 0, 0)
+
+    // On a narrow screen the list is below the board, which this would scroll out of sight.
+    if not Window.matches_media("(min-width: 1061px)") { return }
+    Window.scroll_into_view("move-{max(number, 1)}")
+    if coach.lesson is some(mark) { Window.scroll_into_view("move-{mark.number}") }
   }
 
   if session.events.is_empty() { return }
 
   <section class="note moves" aria-label="Moves">
     <h2>"Moves"</h2>
-    <ol class="history" reversed>
+    <ol id="history" class="history" reversed>
       for event in session.events.reversed() { <Entry event={event}/> }
     </ol>
   </section>

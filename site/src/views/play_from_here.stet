@@ -10,7 +10,7 @@ pub view PlayFromHere() {
 
   <button class="primary small" on.click={@is_asking = true}>"Play from here"</button>
   if @is_asking {
-    <dialog.AlertDialog class="rewind" aria-label="Play from here?" on.close={@is_asking = false}>
+    <dialog.AlertDialog aria-label="Play from here?" on.close={@is_asking = false}>
       <form on.submit={session.play_from_here()}>
         <h2>"Play from here?"</h2>
         <p>"{dropped.with_noun("move", "moves")} will be dropped for good."</p>

@@ -8,6 +8,6 @@
   padding: 6px 0 2px;
 }
 
-button { flex: auto; padding-inline: 4px; background: #222d3e }
+button { flex: auto; padding-inline: 4px; background: #222d3e; font-size: .8125rem }
 button:hover { background: #2e3b50 }
 button[aria-disabled="true"] { background: var(--panel); color: #66748a; opacity: 1 }
