@@ -73,6 +73,7 @@ HELPERS = f"localStorage['{SAVE_KEY}'] ??= JSON.stringify({json.dumps(SAVE)});" 
 FLIP_B3 = ["#square-11", ".flip-offer button"]
 LAY_E5 = [".slot:enabled", "body:has([data-forecast]) #square-24"]
 UNDO = ".commands button:nth-child(2)"
+BACK, FORWARD = ".steps :nth-child(2)", ".steps :nth-child(3)"
 IS_FLIPPED = ".board:has(#square-11 .lock):has(#square-24 .vacancy)"
 IS_AT_START = ".board:has(#square-11 .laid):not(:has(.lock))"
 
@@ -130,3 +131,7 @@ with open_browser() as browser:
     expect_quiet("a change of mode", play(there_and_back, IS_FLIPPED))
     expect_quiet("a second Undo", play([UNDO], IS_AT_START))
     expect_the_cascade(play(FLIP_B3, IS_FLIPPED))
+
+    # This cascade is still playing too.
+    expect_quiet("Back", play([BACK], IS_AT_START))
+    expect_quiet("Forward", play([FORWARD], IS_FLIPPED))

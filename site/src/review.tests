@@ -169,3 +169,10 @@ test "any change to the moves ends a review, even if they then come back" {
   wait(20s)
   expect scores(tab) == "4-8" and marks(tab) == [] and tab.is_visible("Review the game")
 }
+
+test "no run of clicks and keys breaks the page, after a review" {
+  set_time_limit(180s)
+  tab = open_game(lost_game)
+  review(tab)
+  tab.run_random_steps(100)
+}

@@ -26,6 +26,8 @@ pub live lesson = @marks.first_where(mark => mark.start == session.shown.moves.s
 pub live advised: Turn? = if @lesson is some(mark) { mark.advised } else { @hint }
 
 pub fn give_hint() {
+  claim never uses Storage
+
   if @can_hint and @hint is none { @hint = session.record.advice() }
 }
 
@@ -33,6 +35,8 @@ pub fn drop_hint() { @hint = none }
 
 pub action review_the_game() {
   restart if running
+
+  claim never uses Storage
 
   duel = session.record
   turns = turns_to_review(duel)

@@ -61,6 +61,8 @@ var followed = @record
 
 // Shows the table as it stood after that many moves.
 pub fn look_at(count: Size) {
+  claim never uses Storage
+
   if count > @record.moves.size or count == @shown.moves.size { return }
   selection.clear()
   coach.drop_hint()

@@ -151,6 +151,8 @@ fn ways_to_look() -> List<List<Text>> {
     [hand_card(1)],
     ["Peek at backs"],
     ["Check again"],
+    ["Start", "Forward", "Back", "Return to the game"],
+    ["Start", "Play from here", "Cancel", "Return to the game"],
     ["Rules", "Back to the table"],
     ["Duel", "New game", "Cancel"],
   ]

@@ -17,9 +17,16 @@ pub view CoachView() {
 
   // A chain needs the room, but advice stays, since a card has to be clicked to be flipped.
   has_news = coach.advised is not none or coach.stage is :working(_, _)
+
   if selection.inspected is not none and not has_news { return }
 
-  <section id="coach" class="note coach" class.marked={not coach.marks.is_empty()} aria-label="Advice" tabindex="-1">
+  <section
+    id="coach"
+    class="note coach"
+    class.marked={not coach.marks.is_empty()}
+    aria-label="Advice"
+    tabindex="-1"
+  >
     if not session.present.is_over() {
       <HintButton/>
     } else if coach.stage is :not_asked {

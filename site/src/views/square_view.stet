@@ -40,7 +40,9 @@ pub view SquareView(square: Square, is_cursor: Bool, on.reach) {
     }
     if coach.advised is some(turn) and (turn.flip == square or turn.square == square) {
       <span class="advised">
-        <b>if turn.flip == square { "flip" } else { "lay" }</b>
+        <b>
+          if turn.flip == square { "flip" } else { "lay" }
+        </b>
       </span>
     }
   </button>
