@@ -6,6 +6,8 @@ A card game of logic, in a web page. Each card makes a claim about its neighbors
 - **Click any card** on the board for its chain of reasons, what's on its back, and what flipping it would do.
 - **Play** one of three opponents, a friend on the same screen, or nine puzzles. The game is saved in your browser.
 - **Your weak spots** lists the worst cascades that could be set off against you. **Check again** works out the board afresh in a shuffled order, while you watch.
+- **Look back** by clicking a move in the list, or with the buttons under the board, whose keys are S, B, F and R. **Play from here** tries again from that position.
+- **Hint** gives the turn that the Inquisitor would play, and **Review the game** marks the turns of a finished duel that cost you something.
 
 It's written in Stet, whose pages are experimental, and it has only been tried in Chromium. Running it takes Node 22.15 or later.
 
@@ -32,11 +34,11 @@ It's written in Stet, whose pages are experimental, and it has only been tried i
 14. A turn is a lay, with any flip before it. Its worth is its player's lead after the other's best answering turn, flip included, or at the end if the board is full. The advised turn is what the Inquisitor would play in that seat, even among equals. It never depends on the opponent, on cards still to be drawn or on later moves. A puzzle has no advised turn and no review.
 15. On a person's turn in a duel, Hint names the advised turn and its worth, and marks its card and squares. After a flip it advises just the lay. It goes when the position on the table changes, which includes looking back.
 16. Once a duel is over, it can be reviewed. A turn's cost is the advised turn's worth less its own, and never below zero. Each turn of a person's that cost something gets a mark, beside its lay. Choosing the mark shows the position before the turn, and so before its flip. However you come to that position, it marks the advised turn, and gives both turns and their worths in words.
-17. A review ends by opening the costliest turn, or the earliest of equals, unless you're looking back or have gone to the puzzles. It shows its progress, and never freezes the page for longer than the Inquisitor's move does. Any change to the duel's moves stops it and clears its marks, and so does a reload. Looking back, hints and reviews never change the game or its save.
+17. A review ends by opening the costliest turn, or the earliest of equals, unless you're looking back or have gone to the puzzles. It shows its progress, and thinks in a worker, so that it doesn't freeze the page. If the worker can't be loaded, the page does the work itself, one turn at a time, and each takes about as long as a turn of the Inquisitor's. Any change to the duel's moves stops it and clears its marks, and so does a reload. Looking back, hints and reviews never change the game or its save.
 
 ## What's proved
 
-The proofs are about the code in rules/. None of them says what the page draws, or what a click does.
+The proofs are about the code in rules/. None of them says what the page draws, or what a click does. The compiler also checks that the code which shows a past position, gives a hint or runs a review never reaches the browser's storage.
 
 **Verdicts,** on every board:
 
@@ -76,6 +78,15 @@ The proofs are about the code in rules/. None of them says what the page draws, 
 - The search lists every flip that would discredit one of a player's true cards, once, and no harmless or locked card. Each names exactly the cards that it would cost, and those that cost the most come first. That the page shows the first three, for the right player, is only tested.
 - Once it's found that a player in a duel can't flip again, they never do. The other's true cards then stay true, unless they flip something themselves. That this is found as early as it could be is only tested.
 
+**Looking back and advice:**
+
+- Going back to a move gives just the game that stood then, whatever has been played since. That the page draws that game, and when it returns to the present, are only tested.
+- There's advice just in a duel that isn't over. It's legal, and its worth is exact.
+- No turn is worth more than the advised one, except by a flip that it's keeping, which would gain at most two. It keeps none in its last turns, and flips only to gain three, or one in those turns. That it chooses among equals as the Inquisitor does is only tested.
+- Two positions that differ only in the cards still to be drawn get the same advice.
+- A reviewed turn is the one that was played, with its flip, and its worth is exact. It's set beside the advice for the game as it stood before that turn, so later moves don't come into it.
+- A turn's cost is as rule 16 says, and one that's played wholly as advised costs nothing. A reviewed turn is marked just when it's worth less than the advised one, and the costliest is the earliest of equals. That each turn of a person's is reviewed, and no other, is only tested.
+
 ## What's checked as it runs
 
 - A game's moves are replayed against the rules whenever one is added or taken back, and when a save is read. A saved game that fails starts afresh, but the other game and the solved puzzles are kept, which is only tested. The proofs about the page's move and about solved puzzles rely on this check.
@@ -87,18 +98,20 @@ Besides the things named above:
 - Replaying a saved game, the list of its moves, and Undo. One deal is written out in full, so that a change which would spoil people's saves is noticed.
 - That each puzzle can be won, and needs all of its flips.
 - All that the page shows and does: its words and drawings, that it shows the whole of a chain, saving, the notice, the warning before a deal, that looking loses nothing, the keyboard, and how it fits and scrolls on screens of each size.
+- "Play from here" and its question, the words and marks of a hint or a review, and when they go. Worths are also compared with a slow model.
+- That a review thinks in a worker, and finishes without one. How long it takes was only measured by hand: a review of 22 turns took about 1.5 seconds, and a hint under 0.2.
 - That a cascade's shouts and verdicts are seen, in order, and aren't played again. No test checks the other animations.
 - That one tab doesn't save over what was done in another, even while it's thinking. The browser has no lock, so a move can still be lost if two tabs save within a few milliseconds, or if the browser is killed within a minute of it.
 
 ## The code
 
-It's all in site/src, apart from the scripts in test/, which check two real tabs and a cascade's animations.
+It's all in site/src, apart from the scripts in test/, which check two real tabs, a cascade's animations and a review's worker.
 
 | Where | What it has |
 |-|-|
-| rules/ | The game, with no vars or views. Begin with truth.stet and theorems.stet. fair_play.stet has what holds over a whole game |
-| words/ | Cards, moves and reasons, in English |
-| state/ | The saved game, what the person is holding, and the shortcuts |
+| rules/ | The game, with no vars or views. Begin with truth.stet and theorems.stet. fair_play.stet has what holds over a whole game, and advice.stet and review.stet judge turns |
+| words/ | Cards, moves, reasons and advice, in English |
+| state/ | The saved game and the position that's shown, what the person is holding, hints and reviews, and the shortcuts |
 | views/, app.stet | The page, with a style sheet beside each file of views |
 
 The page uses Stet's look, icons, dialogs, tabs and shortcuts. It leaves three parts that might have fitted.
