@@ -25,10 +25,7 @@ live save = storage.slot(
   "cards-that-call-liar",
   Progress {},
   from_text: read_save,
-  on.outside_change: {
-    follow_the_game()
-    if not @is_looking_back { selection.clear() }
-  },
+  on.outside_change: { hear_of_another_tab() },
 )
 
 pub live mode = @save.value.mode
@@ -133,6 +130,12 @@ fn go_to(next: Record, closes_notice: Bool = false) {
 
 fn change_save(make_change: pure fn(edit Progress)) {
   @save.change(make_change)
+  follow_the_game()
+}
+
+fn hear_of_another_tab() {
+  // A past position that the game still has is left just as it's being looked at.
+  if not @record.has_passed(@shown) { selection.clear() }
   follow_the_game()
 }
 

@@ -114,3 +114,10 @@ test "a cascade goes on while a card is picked up or asked about" {
     expect shouters(tab) == liars
   }
 }
+
+test "another tab's move ends a peek, and is still shouted" {
+  (first, second) = (open_puzzle(5), open_tab("/"))
+  second.click("Peek at backs")
+  flip(first, "B3")
+  expect shouters(second) == liars and second.attribute("Peek at backs", "aria-pressed") == "false"
+}
