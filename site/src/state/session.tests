@@ -159,6 +159,7 @@ fn ways_to_look() -> List<List<Text>> {
 }
 
 test "no way of looking at a game loses a move or a solved puzzle" {
+  set_time_limit(120s)
   (index, count) = (each(0..puzzles.size), each(1, 30))
   var rng = random.new(index), looks = ways_to_look()
   before = Progress {
