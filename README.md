@@ -8,6 +8,7 @@ A card game of logic, in a web page. Each card makes a claim about its neighbors
 - **Your weak spots** lists the worst cascades that could be set off against you. **Check again** works out the board afresh in a shuffled order, while you watch.
 - **Look back** by clicking a move in the list, or with the buttons under the board, whose keys are S, B, F and R. **Play from here** tries again from that position.
 - **Hint** gives the turn that the Inquisitor would play, and **Review the game** marks the turns of a finished duel that cost you something.
+- **Copy link** gives a link to a duel's position, which a friend can open and play on from.
 
 It's written in Stet, whose pages are experimental, and it has only been tried in Chromium. Running it takes Node 22.15 or later.
 
@@ -27,14 +28,18 @@ It's written in Stet, whose pages are experimental, and it has only been tried i
 7. Looking at a game never loses a move or a solved puzzle. Clicking the open puzzle's own number changes nothing, even once it's finished. Start over, Try again and the other numbers start afresh at once.
 8. A duel can't be dealt again. So while it has a move and isn't over, the New game dialog warns that dealing ends it.
 9. When a saved duel, puzzle or list of solved puzzles is there but can't be read, it starts afresh, and one notice names just the parts that were lost. A part that's missing isn't named, even if the save holds only an unreadable duel, but a save that isn't a JSON object has lost all three. The notice is in either mode and every tab, and covers nothing. It stays, even through a reload, until you close it, lay a card or flip one.
-10. A cascade plays only when its move is made, by you or the opponent, in this tab or another. Its verdicts land one after another, and each card that turns from true to false shouts "Liar!". After Undo, a reload or a change of mode, every verdict shows at once and nobody shouts. Making the move again plays it again. The next move cuts a cascade short, and so does Check again, the end of a peek or looking back. With reduced motion there's no animation, and so no "Liar!".
+10. A cascade plays only when its move is made, by you or the opponent, in this tab or another. Its verdicts land one after another, and each card that turns from true to false shouts "Liar!". After Undo, a reload, a change of mode or opening a link, every verdict shows at once and nobody shouts. Making the move again plays it again. The next move cuts a cascade short, and so does Check again, the end of a peek or looking back. With reduced motion there's no animation, and so no "Liar!".
 11. In a duel or a puzzle, the moves are numbered, and clicking one shows the table exactly as it stood just after it. Start, Back, Forward and "Return to the game" step through them, and stay in sight with the board. The last move is the present. Chains, weak spots, Peek at backs and Check again speak of the position that's shown. While you look back, verdicts show at once, nobody shouts, and laying, flipping, Undo and Hint are off.
-12. The opponent, or another tab, plays on in the real game without moving your view. A reload, a change of mode, a new game, or another tab taking back the shown move returns you to the present. So does its taking back all the later moves, since the shown one is then the last.
+12. The opponent, or another tab, plays on in the real game without moving your view. A reload, a change of mode, a new game, opening a link, or another tab taking back the shown move returns you to the present. So does its taking back all the later moves, since the shown one is then the last.
 13. "Play from here" makes the shown position the present, with the same cards still to be drawn. It first asks, and says how many moves will be dropped for good. A solved puzzle stays solved.
 14. A turn is a lay, with any flip before it. Its worth is its player's lead after the other's best answering turn, flip included, or at the end if the board is full. The advised turn is what the Inquisitor would play in that seat, even among equals. It never depends on the opponent, on cards still to be drawn or on later moves. A puzzle has no advised turn and no review.
 15. On a person's turn in a duel, Hint names the advised turn and its worth, and marks its card and squares. After a flip it advises just the lay. It goes when the position on the table changes, which includes looking back.
 16. Once a duel is over, it can be reviewed. A turn's cost is the advised turn's worth less its own, and never below zero. Each turn of a person's that cost something gets a mark, beside its lay. Choosing the mark shows the position before the turn, and so before its flip. However you come to that position, it marks the advised turn, and gives both turns and their worths in words.
-17. A review ends by opening the costliest turn, or the earliest of equals, unless you're looking back or have gone to the puzzles. It shows its progress, and thinks in a worker, so that it doesn't freeze the page. If the worker can't be loaded, the page does the work itself, one turn at a time, and each takes about as long as a turn of the Inquisitor's. Any change to the duel's moves stops it and clears its marks, and so does a reload. Looking back, hints and reviews never change the game or its save.
+17. A review ends by opening the costliest turn, or the earliest of equals, unless you're looking back or have gone to the puzzles. It shows its progress, and thinks in a worker, so that it doesn't freeze the page. If the worker can't be loaded, the page does the work itself, one turn at a time, and each takes about as long as a turn of the Inquisitor's. Any change to the duel's moves stops it and clears its marks, and so does a reload. Looking back, hints and reviews never change the game or its save. Choosing a mark, or the end of a review, brings the board and the advice into sight, and "Play from here" too wherever it fits with them.
+18. In a duel, "Copy link" copies a link to the position on the table, past or present, and says so. If the browser refuses, the page shows the link, to be copied by hand. It's the page's address, without any query, and at most 100 more characters. It holds the deal, the opponent and the moves up to that position, and nothing else. A puzzle has no link.
+19. Opening a link makes its position the present of the saved duel, and keeps the puzzles as they were. From there it's a duel like any other. The link then leaves the address, so a reload doesn't go back to it.
+20. As with rule 8, a duel that has a move and isn't over is never ended without a warning. So a link first asks, unless it has all of that duel's moves. Cancel leaves the page as it would be without the link. A finished duel is replaced without asking.
+21. Whatever follows the `#` in the address is taken for a link. One that's cut short, is otherwise damaged or doesn't hold a legal duel opens no game and saves nothing. A notice that covers nothing says so, in that tab alone, until you close it, lay or flip a card, open a good link or reload.
 
 ## What's proved
 
