@@ -47,6 +47,11 @@ fn replay(setup: Setup, moves: [Move]) -> Game? {
   game
 }
 
+// For moves that come from outside.
+pub fn Record.if_legal(setup: Setup, moves: [Move]) -> Record? {
+  if replay(setup, moves) is none { none } else { Record { setup, moves } }
+}
+
 pub fn Record.game(self) -> Game {
   replay(@setup, @moves) else panic("a Record's moves are legal")
 }
