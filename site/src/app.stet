@@ -11,7 +11,7 @@ import ./views/headline { Headline }
 import ./views/history { History }
 import ./views/inspector { Inspector }
 import ./views/masthead { Masthead }
-import ./views/notice { Notice }
+import ./views/notice { Notices }
 import ./views/puzzle_brief { PuzzleBrief }
 import ./views/seat_view { SeatView }
 import ./views/steps { Steps }
@@ -20,7 +20,7 @@ import ./views/weak_spots { WeakSpots }
 view Page() {
   <div class="dark page" on.keydown={keys.press(event)}>
     <Masthead/>
-    <Notice/>
+    <Notices/>
     <main>
       <tabs.Panel id="modes" class="tabletop">
         <SeatView player={:gold}/>

@@ -2,6 +2,7 @@
 import json
 import test_tabs { BrowserTab, css, open_blank_tab, open_tab, wait }
 import ./rules/game { Move }
+import ./rules/link { link_to }
 import ./rules/opponent { Level }
 import ./rules/progress { Progress }
 import ./rules/record { Record }
@@ -72,6 +73,9 @@ pub fn moves_named(names: Str) -> List<Move> {
 
 pub fn open_game(duel: Record) -> BrowserTab { open_save(json.encode(Progress { duel })) }
 
+// A duel's link, without the site's name.
+pub fn address_of(duel: Record) -> Text { "/#{link_to(duel) else panic("a duel has a link")}" }
+
 // A move in the list.
 pub fn move_numbered(number: Int) -> Text { css("#move-{number} .move") }
 
@@ -91,6 +95,16 @@ pub fn marked(tab: BrowserTab) -> List<Text> {
 
 pub fn headline(tab: BrowserTab) -> Text { tab.texts(css(".headline [role=status]")).join("") }
 pub fn shouters(tab: BrowserTab) -> List<Text> { tab.texts(css(".square:has(.shout) .name")) }
+
+// Where a review's marks are, and what they say.
+pub fn marks(tab: BrowserTab) -> List<Text> {
+  tab.texts(css("li:has(.cost) .ordinal, .cost")).chunks(2).map(pair => pair.join(" "))
+}
+
+pub fn saved(tab: BrowserTab) -> Progress {
+  text = tab.stored(:local, save_key) else panic("nothing was saved")
+  json.try_decode<Progress>(text) else panic("the save can't be read")
+}
 
 pub fn open_puzzle(number: Int) -> BrowserTab {
   tab = open_tab("/")

@@ -2,7 +2,7 @@
 import json
 import test_tabs { BrowserTab, becomes_true, css, open_tab, wait }
 import ./helpers {
-  advice, flip, headline, lay, lost_game, marked, move_numbered, moves_named, open_game,
+  advice, flip, headline, lay, lost_game, marked, marks, move_numbered, moves_named, open_game,
   open_puzzle, play_a_round, play_from_here, save_key, scores, square,
 }
 import ./rules/progress { Progress }
@@ -18,10 +18,6 @@ const blues_marks: List<Text> = [
 fn review(tab: BrowserTab) {
   tab.click("Review the game")
   wait(1s)
-}
-
-fn marks(tab: BrowserTab) -> List<Text> {
-  tab.texts(css("li:has(.cost) .ordinal, .cost")).chunks(2).map(pair => pair.join(" "))
 }
 
 fn lesson(tab: BrowserTab) -> List<Text> { tab.texts(css(".coach h2, .coach p")) }

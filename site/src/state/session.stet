@@ -10,6 +10,7 @@ import ../rules/puzzles { PuzzleIndex }
 import ../rules/record { Record, Setup }
 import ./coach
 import ./selection
+import ./sharing
 
 // The page takes its time, so that each move can be followed, and a cascade can finish.
 const pause = 750ms
@@ -84,6 +85,7 @@ pub fn can_play(move: Move) -> Bool {
 pub fn play(move: Move) {
   if not can_play(move) { return }
   selection.clear()
+  sharing.close_notice()
   go_to(@record.after(move), closes_notice: true)
 }
 
@@ -109,6 +111,17 @@ pub fn start_puzzle(index: PuzzleIndex) { start(:puzzle(index)) }
 fn start(fresh: Setup) {
   selection.clear()
   change_save(it => it.open(Record { setup: fresh }))
+}
+
+// Makes a link's duel the present.
+pub fn open_link(duel: Record) {
+  selection.clear()
+  coach.drop_hint()
+  @revisited = none
+  change_save(it => it.open(duel))
+
+  // It may be the last game with one more move, but nobody has just made that move.
+  end_cascade()
 }
 
 pub fn switch_to(chosen: Mode) {

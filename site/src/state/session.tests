@@ -1,19 +1,14 @@
 import json
 import random { Rng }
-import test_tabs { BrowserTab, css, open_blank_tab, open_tab, wait }
+import test_tabs { css, open_blank_tab, open_tab, wait }
 import ../helpers {
-  hand_card, lay, open_duel, open_save, play_a_round, save_key, scores, square, unreadable_parts,
+  hand_card, lay, open_duel, open_save, play_a_round, save_key, saved, scores, square, unreadable_parts,
 }
 import ../rules/opponent { choose }
 import ../rules/progress { Part }
 import ../rules/puzzles { puzzles }
 
 with test_tabs
-
-fn saved(tab: BrowserTab) -> Progress {
-  text = tab.stored(:local, save_key) else panic("nothing was saved")
-  json.try_decode<Progress>(text) else panic("the save can't be read")
-}
 
 // Whether `level` would have made each of Gold's moves.
 fn plays_like(duel: Record, level: Level) -> Bool {

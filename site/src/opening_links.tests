@@ -1,0 +1,158 @@
+// Opening a link to a duel.
+import json
+import test_tabs { BrowserTab, becomes_true, css, open_tab, wait }
+import ./helpers {
+  address_of, advice, flip, hand_card, headline, lay, lost_game, marks, move_numbered, notices,
+  open_game, open_save, save_key, saved, scores, shouters, square,
+}
+import ./rules/progress { Progress }
+import ./rules/record { Record }
+
+with test_tabs
+
+const link_notice = "That link couldn't be read. It may have been cut short."
+
+fn open_link(duel: Record) -> BrowserTab { open_tab(address_of(duel), browser: "friend") }
+
+fn move_count(tab: BrowserTab) -> Int { tab.count(css(".history li")) }
+
+// Blue's and then Gold's.
+fn flips_left(tab: BrowserTab) -> List<Text> { tab.texts(css(".flips")).reversed() }
+
+test "a link opens its position as the present, in silence" {
+  tab = open_link(lost_game.up_to(19))
+  expect move_count(tab) == 19 and scores(tab) == "3-7" and headline(tab).starts_with("Your turn.")
+  expect tab.texts(css(".seat h2")) == ["The Skeptic", "You"]
+  expect flips_left(tab) == ["2 flips left", "1 flip left"]
+  expect shouters(tab) == [] and tab.is_disabled("Forward") and notices(tab) == []
+  tab.click("Hint")
+  expect advice(tab)
+    == ["The advice is to flip E3 and lay “The card on my right is true” on A5, which is worth −3."]
+}
+
+test "a link's duel can be played to its end, and reviewed from its start" {
+  set_time_limit(120s)
+  tab = open_link(lost_game.up_to(19))
+  for name in ["C2", "A5"] {
+    lay(tab, 1, name)
+    wait(20s)
+  }
+
+  expect scores(tab) == "4-8" and move_count(tab) == 24 and saved(tab).duel == lost_game
+  tab.click("Review the game")
+  wait(1s)
+  expect marks(tab).reversed() == [
+    "7. cost 1", "9. cost 1", "11. cost 1", "13. cost 1", "15. cost 1", "18. cost 1", "20. cost 2",
+    "22. cost 2",
+  ]
+}
+
+test "the opponent moves if a link opens on its turn" {
+  tab = open_link(lost_game.up_to(15))
+  expect scores(tab) == "6-6" and shouters(tab) == []
+  expect becomes_true(10s, () => move_count(tab) == 16)
+  expect shouters(tab) == ["A3", "B3", "C3"]
+  wait(20s)
+  expect scores(tab) == "3-7" and saved(tab).duel == lost_game.up_to(17)
+}
+
+test "the page doesn't move in a link between friends" {
+  tab = open_link(Record { setup: :duel(5, :blue, none), moves: lost_game.moves[..15] })
+  wait(1m)
+  expect scores(tab) == "6-6" and headline(tab).starts_with("Gold's turn.")
+  tab.click("Hint")
+  expect advice(tab)
+    == ["The advice is to flip B3 and lay “The card above is true” on D5, which is worth 2."]
+  flip(tab, "B3")
+  tab.click("Hint")
+  expect advice(tab) == ["The advice is to lay “The card above is true” on D5, which is worth 2."]
+}
+
+test "a link's moves can be looked back at and undone, and a reload doesn't open it again" {
+  tab = open_link(lost_game.up_to(19))
+  expect tab.address() == "/"
+  tab.click(move_numbered(15))
+  expect scores(tab) == "6-6"
+  for target in ["Return to the game", "Undo"] { tab.click(target) }
+  tab.reload()
+  expect move_count(tab) == 17 and saved(tab).duel == lost_game.up_to(17)
+}
+
+test "a link opens from among the puzzles, and keeps them as they were" {
+  puzzle = Record { setup: :puzzle(8), moves: [:lay(1, 0)] }
+  tab = open_save(json.encode(Progress { mode: :puzzles, puzzle, solved: [3, 0] }))
+  tab.visit(address_of(lost_game))
+  expect headline(tab) == "The Skeptic wins, 8 to 4."
+  expect saved(tab) == Progress { duel: lost_game, puzzle, solved: [3, 0] }
+}
+
+test "nobody shouts when a link is the saved duel with one more move" {
+  first = open_game(lost_game.up_to(15))
+  tab = if each(true, false) { first } else { open_tab(address_of(lost_game.up_to(16))) }
+  if tab == first { tab.visit(address_of(lost_game.up_to(16))) }
+  expect move_count(tab) == 16 and shouters(tab) == []
+}
+
+test "a link that's pasted into an open tab ends looking back, a hint and a held card" {
+  tab = open_game(lost_game.up_to(19))
+  tab.click(each("Start", "Hint", hand_card(1)))
+  tab.visit(address_of(lost_game.up_to(19)))
+  expect scores(tab) == "3-7" and tab.is_disabled("Forward") and advice(tab) == []
+  expect tab.count(css(".slot[aria-pressed=true]")) == 0 and tab.address() == "/"
+}
+
+test "a link that has lost its last few characters gives a notice, and a first visit's duel" {
+  whole = address_of(lost_game.up_to(19))
+  tab = open_tab(whole[..whole.size - each(1..=5)])
+  expect notices(tab) == [link_notice] and move_count(tab) == 0
+  expect tab.stored(:local, save_key) is none
+  tab.click("Close the notice about the link")
+  expect tab.screen() == open_tab("/", browser: "another").screen()
+}
+
+test "a damaged link leaves the saved games alone, and other tabs too" {
+  save = json.encode(Progress { mode: :puzzles, duel: lost_game.up_to(19), solved: [1] })
+  other = open_save(save)
+  tab = open_tab(
+    "/?from=chat#{each("d", "duel-", "duel-z", "%", "%ff%00", "é#é", "7".repeat(9999))}"
+  )
+  expect notices(tab) == [link_notice] and notices(other) == []
+  expect tab.is_visible("Start over") and tab.stored(:local, save_key) == save
+  expect tab.address() == "/?from=chat"
+}
+
+test "the link's notice outlasts looking about, and goes with a move, a good link or a reload" {
+  open_game(lost_game.up_to(1)).close()
+  tab = open_tab("/#duel-00")
+  wait(10s)
+  for target in ["Puzzles", "Duel", square("D2"), "Start", "Return to the game"] {
+    tab.click(target)
+  }
+
+  expect move_count(tab) == 2 and notices(tab) == [link_notice]
+  match each("lay", "flip", "link", "reload") {
+    "lay" => lay(tab, 1, "B3")
+    "flip" => flip(tab, "D3")
+    "link" => tab.visit(address_of(lost_game))
+    else => tab.reload()
+  }
+
+  expect notices(tab) == []
+}
+
+test "a damaged save's notice stands beside a link's, and outlasts a good link" {
+  tab = open_save(`{"puzzle":7}`)
+  puzzle_notice = "Your saved puzzle couldn't be read, so it has started afresh."
+  tab.visit("/#duel-00")
+  expect notices(tab) == [link_notice, puzzle_notice]
+  tab.visit(address_of(lost_game))
+  expect notices(tab) == [puzzle_notice] and scores(tab) == "4-8"
+}
+
+test "a link opens in a browser that can't save it" {
+  tab = open_tab("/")
+  tab.set_storage_full(true)
+  tab.visit(address_of(lost_game.up_to(19)))
+  lay(tab, 1, "C2")
+  expect move_count(tab) == 20
+}
