@@ -10,6 +10,7 @@ import ./views/guide { Welcome }
 import ./views/headline { Headline }
 import ./views/history { History }
 import ./views/inspector { Inspector }
+import ./views/link_question { LinkQuestion }
 import ./views/masthead { Masthead }
 import ./views/notice { Notices }
 import ./views/puzzle_brief { PuzzleBrief }
@@ -21,6 +22,7 @@ view Page() {
   <div class="dark page" on.keydown={keys.press(event)}>
     <Masthead/>
     <Notices/>
+    <LinkQuestion/>
     <main>
       <tabs.Panel id="modes" class="tabletop">
         <SeatView player={:gold}/>

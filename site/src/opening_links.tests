@@ -5,7 +5,7 @@ import ./helpers {
   address_of, advice, flip, hand_card, headline, lay, lost_game, marks, move_numbered, notices,
   open_game, open_save, save_key, saved, scores, shouters, square,
 }
-import ./rules/progress { Progress }
+import ./rules/progress { Mode, Progress }
 import ./rules/record { Record }
 
 with test_tabs
@@ -155,4 +155,63 @@ test "a link opens in a browser that can't save it" {
   tab.visit(address_of(lost_game.up_to(19)))
   lay(tab, 1, "C2")
   expect move_count(tab) == 20
+}
+
+const question = "Opening it ends the duel that's under way. You can't get it back."
+const own_duel = Record { setup: :duel(7, :gold, none), moves: [:lay(0, 0), :lay(0, 4)] }
+
+test "a link asks before it ends a duel that's under way, even from among the puzzles" {
+  before = Progress { mode: each(Mode.duel, Mode.puzzles), duel: own_duel, solved: [1] }
+  open_save(json.encode(before)).close()
+  tab = open_tab(address_of(lost_game.up_to(15)))
+  wait(1m)
+  tab.reload()
+  expect tab.is_visible(question) and tab.is_focused("Cancel") and saved(tab) == before
+  answer = each("End it and open", "Cancel", "escape")
+  if answer == "escape" { tab.press(answer) } else { tab.click(answer) }
+  expect not tab.is_visible(question) and tab.address() == "/"
+  if answer == "End it and open" {
+    expect scores(tab) == "6-6" and shouters(tab) == []
+    expect saved(tab) == Progress { duel: lost_game.up_to(15), solved: [1] }
+  } else {
+    expect saved(tab) == before
+  }
+}
+
+test "a link asks just when a duel that's under way would lose a move" {
+  (own, does_ask) = each(
+    (Record { setup: own_duel.setup }, false),
+    (lost_game.up_to(2), false),
+    (lost_game.up_to(19), false),
+    (lost_game.up_to(21), true),
+    (lost_game, false),
+    (Record { setup: :duel(5, :blue, none), moves: lost_game.moves[..2] }, true),
+  )
+  tab = open_game(own)
+  tab.visit(address_of(lost_game.up_to(19)))
+  expect tab.is_visible(question) == does_ask
+  expect saved(tab).duel == if does_ask { own } else { lost_game.up_to(19) }
+}
+
+test "a link asks in a tab that has missed another's moves" {
+  tab = open_tab("/")
+  tab.store(:local, save_key, json.encode(Progress { duel: own_duel }), is_heard: false)
+  tab.visit(address_of(lost_game))
+  expect tab.is_visible(question) and saved(tab).duel == own_duel and move_count(tab) == 2
+}
+
+test "the question goes with its link, and a damaged link asks nothing" {
+  tab = open_game(own_duel)
+  tab.visit(address_of(lost_game))
+  expect tab.is_visible(question)
+  if each(true, false) { tab.back() } else { tab.visit("/#duel-00") }
+  expect not tab.is_visible(question) and saved(tab).duel == own_duel
+}
+
+test "two tabs that open one link make the opponent's turn just once" {
+  tabs = [open_link(lost_game.up_to(15)), open_link(lost_game.up_to(15))]
+  wait(1m)
+  for tab in tabs {
+    expect move_count(tab) == 17 and saved(tab).duel == lost_game.up_to(17)
+  }
 }

@@ -100,3 +100,10 @@ pub fn Progress.open(edit self, record: Record) {
     @duel = record
   }
 }
+
+// Opens a link's duel, unless that would cost moves of one that's under way. Then it returns false.
+pub fn Progress.open_unless_costly(edit self, linked: Record) -> Bool {
+  if @duel.is_under_way() and linked != @duel and not linked.has_passed(@duel) { return false }
+  @open(linked)
+  true
+}

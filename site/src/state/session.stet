@@ -113,14 +113,25 @@ fn start(fresh: Setup) {
   change_save(it => it.open(Record { setup: fresh }))
 }
 
-// Makes a link's duel the present.
-pub fn open_link(duel: Record) {
+// Makes a link's duel the present. Returns false if the person has to be asked first.
+pub fn open_link(duel: Record) -> Bool {
+  is_open = @save.change(it => it.open_unless_costly(duel))
+  if is_open { show_afresh() } else { follow_the_game() }
+  is_open
+}
+
+pub fn open_link_anyway(duel: Record) {
+  @save.change(it => it.open(duel))
+  show_afresh()
+}
+
+fn show_afresh() {
   selection.clear()
   coach.drop_hint()
   @revisited = none
-  change_save(it => it.open(duel))
+  follow_the_game()
 
-  // It may be the last game with one more move, but nobody has just made that move.
+  // A link may be the last game with one more move, but nobody has just made that move.
   end_cascade()
 }
 

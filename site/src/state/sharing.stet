@@ -1,9 +1,13 @@
 // Opening a link to a duel. What's here belongs to one tab, and none of it is saved.
 import router
 import ../rules/link { read_link }
+import ../rules/record { Record }
 import ./session
 
 pub var is_link_unreadable = false
+
+// A link's duel, while the person is asked whether it should end their own.
+pub var offered: Record? = none
 
 live address_without_link = router.url.cut('#').0
 
@@ -11,14 +15,26 @@ live address_without_link = router.url.cut('#').0
 task open_the_link {
   restart on router.fragment()
 
+  @offered = none
   if router.fragment().is_empty() { return }
   linked = read_link(router.fragment())
   @is_link_unreadable = linked is none
-  if linked is some(duel) { session.open_link(duel) }
+  if linked is some(duel) and not session.open_link(duel) {
+    @offered = duel
+  } else {
+    drop_the_link()
+  }
+}
+
+pub fn accept_the_link() {
+  if @offered is some(duel) { session.open_link_anyway(duel) }
   drop_the_link()
 }
 
-// Otherwise a reload would open it again, over the moves that have been made since.
-fn drop_the_link() { router.replace(Href.on_this_site(@address_without_link) else "/") }
+// If it stayed in the address, a reload would open it again, over the moves made since.
+pub fn drop_the_link() {
+  @offered = none
+  router.replace(Href.on_this_site(@address_without_link) else "/")
+}
 
 pub fn close_notice() { @is_link_unreadable = false }

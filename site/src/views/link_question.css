@@ -1,0 +1,2 @@
+form { gap: 10px }
+h2, p { margin: 0 }
