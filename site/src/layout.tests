@@ -190,3 +190,40 @@ test "a review's marks are inside the list, and its advice is in sight with the 
   tab.resize(320, 568)
   for part in ["html", ".steps", ".history"] { expect not tab.overflows_horizontally(css(part)) }
 }
+
+test "Copy link and its answer are in sight, cover no control, and move nothing" {
+  set_time_limit(120s)
+  tab = open_blank_tab()
+  if each(true, false) { tab.add_touch_screen() }
+  tab.visit("/")
+  for (width, height) in [(320, 568), (390, 800), (844, 390), (1061, 600), (1440, 900)] {
+    tab.resize(width, height)
+    before = top_of(tab, css(".board"))
+    tab.tap("Copy link")
+    expect top_of(tab, css(".board")) == before and not tab.overflows_horizontally(css("html"))
+    for part in ["Copy link", css(".share b")] {
+      box = tab.bounding_box(part)
+      expect is_in_sight(tab, part, height) and box.x >= 0.0
+      for other in ["Puzzles", "Rules", "Undo", "New game"] {
+        expect not box.overlaps(tab.bounding_box(other))
+      }
+    }
+
+    expect not tab.bounding_box("Copy link").overlaps(tab.bounding_box(css("h1 em")))
+  }
+}
+
+test "a link's notice is in sight, and covers nothing" {
+  set_time_limit(120s)
+  tab = open_save("not a save")
+  tab.visit("/#duel-00")
+  for (width, height) in [(320, 568), (844, 390), (1280, 800)] {
+    tab.resize(width, height)
+    notice = tab.bounding_boxes(css(".notice"))[0]
+    expect notice.y >= 0.0 and notice.y + notice.height <= F64(height)
+    expect not tab.overflows_horizontally(css("html"))
+    for part in [".masthead", ".notice + .notice", ".tabletop"] {
+      expect not notice.overlaps(tab.bounding_box(css(part)))
+    }
+  }
+}

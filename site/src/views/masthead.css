@@ -4,8 +4,8 @@ h1 em { display: inline-block; color: var(--false); rotate: -4deg }
 .commands { display: flex; gap: 4px; margin-left: auto }
 
 @media (max-width: 1060px) {
-  .masthead { gap: 0; padding: 6px 0 8px }
-  h1 { width: 100%; font-size: 1.4rem; text-align: center }
+  .masthead { position: relative; gap: 0; padding: 6px 0 8px }
+  h1 { width: 100%; font-size: 1.4rem }
   .commands { gap: 0 }
   .commands button { padding-inline: 8px }
 }

@@ -2,6 +2,7 @@ import icons { Icon }
 import widgets/tabs
 import ../rules/progress { Mode }
 import ../state/session
+import ./copy_link { CopyLink }
 import ./guide { Rules }
 import ./new_game { NewGame }
 
@@ -21,6 +22,7 @@ pub view Masthead() {
       view label(mode) { {mode.title} }
     </tabs.Tabs>
     <div class="commands">
+      if session.setup is :duel(_, _, _) { <CopyLink/> }
       <button class="ghost" on.click={@is_reading_rules = true}>
         <Icon name={icons.book_open}/>
         "Rules"
