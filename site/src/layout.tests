@@ -2,8 +2,8 @@
 import json
 import test_tabs { BrowserTab, css, open_blank_tab, wait }
 import ./helpers {
-  hand_card, lost_game, move_numbered, open_duel, open_game, open_puzzle, open_save, save_key,
-  square,
+  address_of, hand_card, lost_game, move_numbered, open_duel, open_game, open_puzzle, open_save,
+  save_key, square,
 }
 import ./rules/progress { Progress }
 import ./rules/puzzles { puzzles }
@@ -225,5 +225,61 @@ test "a link's notice is in sight, and covers nothing" {
     for part in [".masthead", ".notice + .notice", ".tabletop"] {
       expect not notice.overlaps(tab.bounding_box(css(part)))
     }
+  }
+}
+
+test "a link that's pasted into a page that's scrolled down shows its board, or its notice" {
+  set_time_limit(120s)
+  (address, part) = each(("/#duel-00", ".notice"), (address_of(lost_game.up_to(19)), ".board"))
+  tab = open_game(lost_game)
+  tab.resize(375, 667)
+  scroll_page(tab, move_numbered(1), 0.0)
+  expect not is_in_sight(tab, css(".board"), 667)
+  tab.visit(address)
+  wait(1s)
+  expect is_in_sight(tab, css(part), 667)
+}
+
+test "choosing a mark on a phone keeps Play from here in sight, with the board and the advice" {
+  set_time_limit(120s)
+  tab = open_blank_tab()
+  if each(true, false) { tab.add_touch_screen() }
+  tab.resize(390, 800)
+  tab.store(:local, save_key, json.encode(Progress { duel: lost_game }))
+  tab.visit("/")
+  for (target, heading) in [
+    ("Review the game", "Move 19 of 24."), ("Move 13 cost 1", "Move 12 of 24."),
+  ] {
+    tab.tap(target)
+    wait(1s)
+    for part in [
+      css(".headline strong", text: heading),
+      "Play from here",
+      css(".board"),
+      css(".coach"),
+    ] {
+      expect is_in_sight(tab, part, 800)
+    }
+  }
+
+  expect tab.has_text(css(".advice"), "on A4")
+}
+
+test "at a mark, the board comes first, then the advice, and then Play from here" {
+  set_time_limit(120s)
+  tab = open_game(lost_game)
+  tab.click("Review the game")
+  wait(1s)
+  for height in 620..=780 by 20 {
+    tab.resize(390, height)
+    tab.click("Move 13 cost 1")
+    wait(1s)
+    advice = tab.bounding_box(css(".advice"))
+    for part in [css(".board"), css(".headline")] {
+      if advice.y + advice.height - top_of(tab, part) > F64(height) { continue }
+      expect is_in_sight(tab, part, height) and is_in_sight(tab, css(".advice"), height)
+    }
+
+    expect is_in_sight(tab, css(".board"), height)
   }
 }

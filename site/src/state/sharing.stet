@@ -1,4 +1,5 @@
 // Opening a link to a duel. What's here belongs to one tab, and none of it is saved.
+import browser
 import router
 import ../rules/link { read_link }
 import ../rules/record { Record }
@@ -34,6 +35,9 @@ pub fn accept_the_link() {
 // If it stayed in the address, a reload would open it again, over the moves made since.
 pub fn drop_the_link() {
   @offered = none
+
+  // The tab may be scrolled past the board and the notice, and the router would keep it there.
+  window.scroll_to(0.0, 0.0)
   router.replace(Href.on_this_site(@address_without_link) else "/")
 }
 

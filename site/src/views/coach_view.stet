@@ -12,7 +12,7 @@ pub view CoachView() {
   task show_where_a_review_ends {
     restart on coach.marks
 
-    if coach.lesson is not none { show_the_advice() }
+    if coach.lesson is not none { show_the_lesson() }
   }
 
   // A chain needs the room, but advice stays, since a card has to be clicked to be flipped.
@@ -53,8 +53,13 @@ pub view CoachView() {
 }
 
 // Where there isn't room for both, the board wins.
-pub fn show_the_advice() {
+fn show_the_hint() {
   for id in ["coach", "board"] { Window.scroll_into_view(id) }
+}
+
+// Where there isn't room for all of these, the later ones win. The headline has Play from here.
+pub fn show_the_lesson() {
+  for id in ["coach", "headline", "advice", "board"] { Window.scroll_into_view(id) }
 }
 
 view HintButton() {
@@ -63,7 +68,7 @@ view HintButton() {
     disabled={not coach.can_hint}
     on.click={
       coach.give_hint()
-      show_the_advice()
+      show_the_hint()
     }
   >
     <Icon name={icons.lightbulb}/>
@@ -72,7 +77,7 @@ view HintButton() {
 }
 
 view Advice(turn: Turn) {
-  <p class="advice">{advice_sentence(session.game, turn)}</p>
+  <p id="advice" class="advice">{advice_sentence(session.game, turn)}</p>
   <small>{worth_sentence(session.game)}</small>
 }
 

@@ -13,6 +13,7 @@ pub view Headline() {
   player = if game.is_over() { game.leader() } else { game.player }
 
   <div
+    id="headline"
     class="headline {player?.name else "drawn"}"
     class.past={session.is_looking_back}
     class.over={game.is_over()}

@@ -3,7 +3,7 @@ import ../rules/record { Event }
 import ../state/coach
 import ../state/session
 import ../words/game_words { cascade_sentence, move_sentence, player_name }
-import ./coach_view { show_the_advice }
+import ./coach_view { show_the_lesson }
 
 pub view History() {
   live seen: Size? = if session.is_looking_back { session.shown.moves.size } else { none }
@@ -55,7 +55,7 @@ view Entry(event: Event) {
         aria-pressed={coach.lesson == mark}
         on.click={
           session.look_at(mark.start)
-          show_the_advice()
+          show_the_lesson()
         }
       >
         "cost {mark.cost()}"
