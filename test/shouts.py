@@ -14,6 +14,10 @@ SAVE = {"mode": "puzzles", "puzzle": {"setup": {"puzzle": 4}}}
 CASCADE = ["B3", "C3", "D3", "E3", "B4", "D4", "B5"]
 LIARS = [name for name in CASCADE if name != "E3"]
 
+# Two friends' duel, just before and just after a flip of B3 that exposes three liars.
+BEFORE_FLIP = "#duel-000000050000261c243c2a3b19601a3725401d411f3dba0ce4z"
+AFTER_FLIP = "#duel-000000050000261c243c2a3b19601a3725401d411f0be28aaa68z"
+
 # A verdict with no delay still takes this many milliseconds to be stamped.
 AT_ONCE = 400
 
@@ -135,3 +139,7 @@ with open_browser() as browser:
     # This cascade is still playing too.
     expect_quiet("Back", play([BACK], IS_AT_START))
     expect_quiet("Forward", play([FORWARD], IS_FLIPPED))
+
+    for link, outcome in [(BEFORE_FLIP, ".history li:nth-child(15)"), (AFTER_FLIP, "#square-11 .lock")]:
+        browser.evaluate(tab, f"location.hash = '{link}'")
+        expect_quiet("opening a link", play([], outcome))

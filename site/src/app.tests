@@ -551,3 +551,9 @@ test "the rules explain looking back, hints and reviews" {
   expect tab.texts(css(".rules ul b"))
     == ["Look back", "Play from here", "A turn's worth", "Hint", "Review the game"]
 }
+
+test "the rules explain links" {
+  tab = open_tab("/")
+  tab.click("Rules")
+  expect tab.texts(css(".rules .links b")) == ["Copy link", "Opening a link"]
+}

@@ -12,3 +12,4 @@ li { margin: 0 0 10px }
 b { color: var(--paper) }
 h3 { margin: 0; font: 600 1.25rem/1.2 var(--font-heading) }
 ul { padding: 0; color: var(--undecided); list-style: none }
+.links p { color: var(--undecided); font-size: inherit }

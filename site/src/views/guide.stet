@@ -71,6 +71,7 @@ pub view Rules(on.close) {
       </div>
     </div>
     <Learning/>
+    <Sending/>
     <button class="primary" on.click={on.close()}>"Back to the table"</button>
   </dialog.Dialog>
 }
@@ -99,4 +100,18 @@ view Learning() {
       " once a duel is over. A turn's cost is the advised turn's worth less its own, and never below zero. Each of yours that cost something gets a mark, which you can choose to see what was better. It looks only one answer ahead."
     </li>
   </ul>
+}
+
+view Sending() {
+  <h3>"Sending a position"</h3>
+  <div class="halves links">
+    <p>
+      <b>"Copy link"</b>
+      " copies a link to the position on the table in a duel, even one that you're looking back at. It holds the moves up to there, and no later ones, review marks or puzzles."
+    </p>
+    <p>
+      <b>"Opening a link"</b>
+      " makes that position the present of your duel, with the same opponent and the same cards still to be drawn. If that would end a duel that's under way, you're asked first. A link that's cut short opens nothing."
+    </p>
+  </div>
 }
