@@ -19,6 +19,9 @@ const rivals: List<Level?> = [none, Level.gossip, Level.skeptic, Level.inquisito
 
 // Returns none for a puzzle.
 pub fn link_to(record: Record) -> Text? {
+  claim (result is none) == (record.setup is :puzzle(_))
+  claim if result is some(text) { "#".size + text.size <= 100 }
+
   :duel(seed, opener, rival) = record.setup else return none
   var bytes = List<u8>()
   bytes.put_be32(seed)
@@ -31,6 +34,8 @@ pub fn link_to(record: Record) -> Text? {
 
 // Returns none unless the text is just what `link_to` writes for a legal duel.
 pub fn read_link(text: Str) -> Record? {
+  claim if result is some(duel) { duel.setup is :duel(_, _, _) and link_to(duel) == text }
+
   bytes = try codec.from_hex(try (try text.strip_prefix(opening)).strip_suffix(closing))
   if bytes.size < setup_size + checksum_size { return none }
   setup = Setup.duel(
@@ -42,6 +47,14 @@ pub fn read_link(text: Str) -> Record? {
 
   // This tests the checksum too.
   if link_to(duel) == text { duel } else { none }
+}
+
+pub proof fn a_link_opens_what_it_was_copied_from(duel: Record) {
+  claim if link_to(duel) is some(text) { read_link(text) == duel }
+}
+
+pub proof fn a_link_that_is_cut_short_opens_nothing(duel: Record, kept: Size) {
+  claim if link_to(duel) is some(text) and kept < text.size { read_link(text[..kept]) is none }
 }
 
 // Flips come first, and then the lays from each slot in turn.

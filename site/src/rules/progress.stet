@@ -103,6 +103,21 @@ pub fn Progress.open(edit self, record: Record) {
 
 // Opens a link's duel, unless that would cost moves of one that's under way. Then it returns false.
 pub fn Progress.open_unless_costly(edit self, linked: Record) -> Bool {
+  require linked.setup is :duel(_, _, _)
+
+  spec own = old @duel
+  spec is_under_way = own.moves.size > 0 and not own.game().is_over()
+  claim result
+    == (not is_under_way or (linked.setup == own.setup and own.moves.is_prefix_of(linked.moves)))
+  claim if result { @mode == :duel and @duel == linked } else { self == old self }
+
+  // Whatever the link, a duel that's under way keeps its moves, and the puzzles aren't touched.
+  claim if is_under_way {
+    @duel.setup == own.setup and own.moves.is_prefix_of(@duel.moves)
+  }
+
+  claim @puzzle == old @puzzle and @solved == old @solved
+
   if @duel.is_under_way() and linked != @duel and not linked.has_passed(@duel) { return false }
   @open(linked)
   true

@@ -5,7 +5,7 @@ import ./advice { Turn, advise, is_hard_to_beat, is_legal_and_exact, wastes_no_f
 import ./cards { Player }
 import ./cascades { Change, changes }
 import ./deal { deal }
-import ./game { Game, Move }
+import ./game { Game, Move, hand_size }
 import ./opponent { Level, choose }
 import ./puzzles { PuzzleIndex, puzzles }
 import ./squares { Square }
@@ -38,8 +38,24 @@ Record is Json
 
 // Returns none if a move is against the rules.
 fn replay(setup: Setup, moves: [Move]) -> Game? {
+  // A link relies on these, to have a byte for each move and room for them all.
+  claim if result is not none and setup is :duel(_, _, _) { moves.size <= 26 }
+  claim if result is not none {
+    every move in moves {
+      if move is :lay(slot, _) { slot < hand_size }
+    }
+  }
+
   var game = setup.start()
-  for move in moves {
+  for at, move in moves {
+    invariant if setup is :duel(_, _, _) {
+      at + game.empty_count() + game.seat(:blue).flips_left + game.seat(:gold).flips_left == 26
+    }
+
+    invariant every earlier in moves[..at] {
+      if earlier is :lay(slot, _) { slot < hand_size }
+    }
+
     if not game.allows(move) { return none }
     game = game.after(move)
   }

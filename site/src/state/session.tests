@@ -2,7 +2,8 @@ import json
 import random { Rng }
 import test_tabs { css, open_blank_tab, open_tab, wait }
 import ../helpers {
-  hand_card, lay, open_duel, open_save, play_a_round, save_key, saved, scores, square, unreadable_parts,
+  hand_card, lay, open_duel, open_save, play_a_round, save_key, saved, scores, square,
+  unreadable_parts,
 }
 import ../rules/opponent { choose }
 import ../rules/progress { Part }
