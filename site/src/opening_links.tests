@@ -215,3 +215,14 @@ test "two tabs that open one link make the opponent's turn just once" {
     expect move_count(tab) == 17 and saved(tab).duel == lost_game.up_to(17)
   }
 }
+
+test "the longest link opens and can be reviewed, though its opponent never played so badly" {
+  set_time_limit(120s)
+  var duel = Record { setup: :duel(0xffff_ffff, :gold, some(:inquisitor)) }
+  while duel.game().moves().first() is some(move) { duel = duel.after(move) }
+  tab = open_link(duel)
+  expect move_count(tab) == 26 and saved(tab).duel == duel
+  tab.click("Review the game")
+  wait(1s)
+  expect not marks(tab).is_empty() and tab.is_visible("Play from here")
+}

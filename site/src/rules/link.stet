@@ -2,9 +2,12 @@
 // so any change to how they're written spoils those that people have sent.
 import codec
 import crc
+import ./deal
 import ./game { Move }
 import ./opponent { Level }
+import ./puzzles
 import ./record { Record, Setup }
+import ./sketch
 import ./squares { square_count }
 
 // Between these is hex: the seed, the opener, the rival, a byte for each move, and a checksum.
@@ -19,6 +22,7 @@ const rivals: List<Level?> = [none, Level.gossip, Level.skeptic, Level.inquisito
 
 // Returns none for a puzzle.
 pub fn link_to(record: Record) -> Text? {
+  claim never panics
   claim (result is none) == (record.setup is :puzzle(_))
   claim if result is some(text) { "#".size + text.size <= 100 }
 
@@ -34,6 +38,14 @@ pub fn link_to(record: Record) -> Text? {
 
 // Returns none unless the text is just what `link_to` writes for a legal duel.
 pub fn read_link(text: Str) -> Record? {
+  // The first places any deal's stones. The others set out a puzzle, which no link leads to.
+  claim never panics except [
+    deal.scatter_stones,
+    puzzles.Puzzle.start,
+    sketch.sketch_board,
+    sketch.sketch_cell,
+    sketch.sketch_statement,
+  ]
   claim if result is some(duel) { duel.setup is :duel(_, _, _) and link_to(duel) == text }
 
   bytes = try codec.from_hex(try (try text.strip_prefix(opening)).strip_suffix(closing))
