@@ -17,6 +17,10 @@ It's written in Stet, whose pages are experimental, and it has only been tried i
     stet prove             # proves the claims
     stet release           # writes the site to site/dist
 
+## Open questions
+
+- Should a link ask before it ends a duel that's under way? The ticket has it open at once, but the page keeps one duel, and rule 8 never ends that without a warning. So for now it asks, as rule 20 says. A finished duel is replaced without a question, as it is by New game.
+
 ## The rules
 
 1. The board is five by five. Both players have the same deck, shuffled separately, and an open hand of four. They take turns to lay a card on any empty square, so each lays eleven.
@@ -37,13 +41,13 @@ It's written in Stet, whose pages are experimental, and it has only been tried i
 16. Once a duel is over, it can be reviewed. A turn's cost is the advised turn's worth less its own, and never below zero. Each turn of a person's that cost something gets a mark, beside its lay. Choosing the mark shows the position before the turn, and so before its flip. However you come to that position, it marks the advised turn, and gives both turns and their worths in words.
 17. A review ends by opening the costliest turn, or the earliest of equals, unless you're looking back or have gone to the puzzles. It shows its progress, and thinks in a worker, so that it doesn't freeze the page. If the worker can't be loaded, the page does the work itself, one turn at a time, and each takes about as long as a turn of the Inquisitor's. Any change to the duel's moves stops it and clears its marks, and so does a reload. Looking back, hints and reviews never change the game or its save. Choosing a mark, or the end of a review, brings the board and the advice into sight, and "Play from here" too wherever it fits with them.
 18. In a duel, "Copy link" copies a link to the position on the table, past or present, and says so. If the browser refuses, the page shows the link, to be copied by hand. It's the page's address, without any query, and at most 100 more characters. It holds the deal, the opponent and the moves up to that position, and nothing else. A puzzle has no link.
-19. Opening a link makes its position the present of the saved duel, and keeps the puzzles as they were. From there it's a duel like any other. The link then leaves the address, so a reload doesn't go back to it.
+19. Opening a link makes its position the present of the saved duel, and keeps the puzzles as they were. From there it's a duel like any other. The link then leaves the address, so a reload doesn't go back to it. Other tabs follow, and if the link adds just one move to their duel, they show it as a move that's been made.
 20. As with rule 8, a duel that has a move and isn't over is never ended without a warning. So a link first asks, unless it has all of that duel's moves. Cancel leaves the page as it would be without the link. A finished duel is replaced without asking.
 21. Whatever follows the `#` in the address is taken for a link. One that's cut short, is otherwise damaged or doesn't hold a legal duel opens no game and saves nothing. A notice that covers nothing says so, in that tab alone, until you close it, lay or flip a card, open a good link or reload.
 
 ## What's proved
 
-The proofs are about the code in rules/. None of them says what the page draws, or what a click does. The compiler also checks that the code which shows a past position, gives a hint or runs a review never reaches the browser's storage.
+The proofs are about the code in rules/. None of them says what the page draws, or what a click does. The compiler also checks that the code which shows a past position, gives a hint, runs a review or copies a link never reaches the browser's storage.
 
 **Verdicts,** on every board:
 
@@ -92,15 +96,25 @@ The proofs are about the code in rules/. None of them says what the page draws, 
 - A reviewed turn is the one that was played, with its flip, and its worth is exact. It's set beside the advice for the game as it stood before that turn, so later moves don't come into it.
 - A turn's cost is as rule 16 says, and one that's played wholly as advised costs nothing. A reviewed turn is marked just when it's worth less than the advised one, and the costliest is the earliest of equals. That each turn of a person's is reviewed, and no other, is only tested.
 
+**Links:**
+
+- Every duel has a link, which adds at most 100 characters to the address, and no puzzle has one. Reading it gives back just that duel, with the same deal, opponent and moves. That the page copies the position that's shown, and draws the duel that it reads, are only tested.
+- A link that has lost any number of characters from its end gives no duel. That other damage is noticed, by a checksum, is only tested.
+- No text makes the reading of a link panic, outside the code that sets out a starting board. That any deal's stones can be placed is only tested.
+- Unless you agree to it, a link never costs a move of a duel that's under way, and it's held back in no other case. When it opens without asking, the puzzles are left as they were. The question, and what its answers do, are only tested.
+
 ## What's checked as it runs
 
-- A game's moves are replayed against the rules whenever one is added or taken back, and when a save is read. A saved game that fails starts afresh, but the other game and the solved puzzles are kept, which is only tested. The proofs about the page's move and about solved puzzles rely on this check.
+- A game's moves are replayed against the rules whenever one is added or taken back, and when a save or a link is read. A saved game that fails starts afresh, but the other game and the solved puzzles are kept, which is only tested. The proofs about the page's move and about solved puzzles rely on this check.
+- A link is opened only if writing its duel out again gives the very same text.
 
 ## What's only tested
 
 Besides the things named above:
 
 - Replaying a saved game, the list of its moves, and Undo. One deal is written out in full, so that a change which would spoil people's saves is noticed.
+- That links which have been sent keep their meaning. Four are written out in full.
+- Copying to a real clipboard, showing the link when the browser refuses, and the notice about a damaged link.
 - That each puzzle can be won, and needs all of its flips.
 - All that the page shows and does: its words and drawings, that it shows the whole of a chain, saving, the notice, the warning before a deal, that looking loses nothing, the keyboard, and how it fits and scrolls on screens of each size.
 - "Play from here" and its question, the words and marks of a hint or a review, and when they go. Worths are also compared with a slow model.
@@ -110,17 +124,17 @@ Besides the things named above:
 
 ## The code
 
-It's all in site/src, apart from the scripts in test/, which check two real tabs, a cascade's animations and a review's worker.
+It's all in site/src, apart from the scripts in test/, which check two real tabs, a cascade's animations, a review's worker and a real clipboard.
 
 | Where | What it has |
 |-|-|
-| rules/ | The game, with no vars or views. Begin with truth.stet and theorems.stet. fair_play.stet has what holds over a whole game, and advice.stet and review.stet judge turns |
+| rules/ | The game, with no vars or views. Begin with truth.stet and theorems.stet. fair_play.stet has what holds over a whole game, advice.stet and review.stet judge turns, and link.stet writes and reads links |
 | words/ | Cards, moves, reasons and advice, in English |
-| state/ | The saved game and the position that's shown, what the person is holding, hints and reviews, and the shortcuts |
+| state/ | The saved game and the position that's shown, what the person is holding, hints and reviews, opening a link, and the shortcuts |
 | views/, app.stet | The page, with a style sheet beside each file of views |
 
 The page uses Stet's look, icons, dialogs, tabs and shortcuts. It leaves three parts that might have fitted.
 
 - extra/tree_view isn't used for the reasons, since they aren't a tree. Branches join and circles come back, and each card should be listed once.
 - extra/undo isn't used, since a game is saved as its list of moves. Undo just shortens that, and so it still works after a reload.
-- widgets/toasts isn't used for the page's moves or for the notice, since a toast would cover the hand on a phone.
+- widgets/toasts isn't used for the page's moves, the notices or "Link copied.", since a toast would cover the hand on a phone.
