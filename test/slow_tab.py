@@ -29,8 +29,8 @@ SLOW_START = f"""
 # Each way to change the save: what to click, and how many cards are then on the board.
 DEEDS = {
     "lay a card": ([".slot:enabled", "#square-0"], 4),
-    "undo": ([".commands button:nth-child(2)"], 0),
-    "deal again": ([".commands button:last-child", "dialog .primary"], 0),
+    "undo": ([".commands > button:nth-last-child(2)"], 0),
+    "deal again": ([".commands > button:last-child", "dialog .primary"], 0),
     "solve a puzzle": (["[role=tab] + *", "nav :nth-child(3)", ".slot", "#square-6"], 6),
 }
 
