@@ -47,7 +47,7 @@ It's written in Stet, whose pages are experimental, and it has only been tried i
 
 ## What's proved
 
-The proofs are about the code in rules/. None of them says what the page draws, or what a click does. The compiler also checks that the code which shows a past position, gives a hint, runs a review or copies a link never reaches the browser's storage.
+The proofs are about the code in rules/. None of them says what the page draws, or what it does when you click or open a link. They rule out wrong answers, but not a crash, except where that's said. The compiler also checks that the code which shows a past position, gives a hint, runs a review or copies a link never reaches the browser's storage.
 
 **Verdicts,** on every board:
 
@@ -57,7 +57,7 @@ The proofs are about the code in rules/. None of them says what the page draws, 
 - Laying a card never overturns a verdict.
 - A score is the number of the player's cards that are true, with every verdict grounded and up to date. The higher score wins.
 - A cascade lists just the cards whose verdicts change, with the right verdicts. Its order is only tested.
-- When one game takes another's place on the table, there's a cascade to play only if it's the same game with one more move, and it's then that move's. That the page plays just this one, and which of its cards shout, are only tested.
+- There's a cascade to play only when the game on the table has gained exactly one move, and it's that move's cascade. That the page plays just this one, and which of its cards shout, are only tested.
 
 **Reasons:**
 
@@ -85,14 +85,14 @@ The proofs are about the code in rules/. None of them says what the page draws, 
 **Weak spots:**
 
 - The search lists every flip that would discredit one of a player's true cards, once, and no harmless or locked card. Each names exactly the cards that it would cost, and those that cost the most come first. That the page shows the first three, for the right player, is only tested.
-- Once it's found that a player in a duel can't flip again, they never do. The other's true cards then stay true, unless they flip something themselves. That this is found as early as it could be is only tested.
+- Once your opponent in a duel is judged unable to flip again, they never do. Your true cards then stay true, unless you flip something yourself. That the page tells you so, as early as it could, is only tested.
 
 **Looking back and advice:**
 
 - Going back to a move gives just the game that stood then, whatever has been played since. That the page draws that game, and when it returns to the present, are only tested.
 - There's advice just in a duel that isn't over. It's legal, and its worth is exact.
-- No turn is worth more than the advised one, except by a flip that it's keeping, which would gain at most two. It keeps none in its last turns, and flips only to gain three, or one in those turns. That it chooses among equals as the Inquisitor does is only tested.
-- Two positions that differ only in the cards still to be drawn get the same advice.
+- The advice is to flip just when that gains at least three points, or one in your last turns. No turn is worth more than the advised one, except by a flip that gains too little.
+- The search for advice can't see the cards still to be drawn. That it breaks ties as the Inquisitor does, and without regard to those cards, is only tested.
 - A reviewed turn is the one that was played, with its flip, and its worth is exact. It's set beside the advice for the game as it stood before that turn, so later moves don't come into it.
 - A turn's cost is as rule 16 says, and one that's played wholly as advised costs nothing. A reviewed turn is marked just when it's worth less than the advised one, and the costliest is the earliest of equals. That each turn of a person's is reviewed, and no other, is only tested.
 
@@ -100,12 +100,12 @@ The proofs are about the code in rules/. None of them says what the page draws, 
 
 - Every duel has a link, which adds at most 100 characters to the address, and no puzzle has one. Reading it gives back just that duel, with the same deal, opponent and moves. That the page copies the position that's shown, and draws the duel that it reads, are only tested.
 - A link that has lost any number of characters from its end gives no duel. That other damage is noticed, by a checksum, is only tested.
-- No text makes the reading of a link panic, outside the code that sets out a starting board. That any deal's stones can be placed is only tested.
-- Unless you agree to it, a link never costs a move of a duel that's under way, and it's held back in no other case. When it opens without asking, the puzzles are left as they were. The question, and what its answers do, are only tested.
+- No link, however damaged, crashes the code that reads it. Placing the deal's three stones is left out of this, and is only tested.
+- The check before a link opens holds it back just when a duel that's under way would lose a move. It doesn't protect a finished duel. A link that it lets through leaves the puzzles as they were. That the page makes this check, asks you and does as you answer is only tested.
 
 ## What's checked as it runs
 
-- A game's moves are replayed against the rules whenever one is added or taken back, and when a save or a link is read. A saved game that fails starts afresh, but the other game and the solved puzzles are kept, which is only tested. The proofs about the page's move and about solved puzzles rely on this check.
+- A game's moves are replayed against the rules whenever one is added or taken back, and when a save or a link is read. A saved game that fails starts afresh, but the other game and the solved puzzles are kept, which is only tested. It's this check that keeps a link from opening an illegal game. The proofs about the page's move, solved puzzles and links rely on it.
 - A link is opened only if writing its duel out again gives the very same text.
 
 ## What's only tested
