@@ -4,6 +4,10 @@ import contextlib, functools, http.server, json, os, shutil, subprocess, sys, te
 SAVE_KEY = "cards-that-call-liar"
 
 
+class PageLeft(Exception):
+    """The tab went to another page before it could answer."""
+
+
 class Site(http.server.SimpleHTTPRequestHandler):
     def log_message(self, *_):
         pass
@@ -22,6 +26,9 @@ class Browser:
         self.process.stdin.flush()
         while True:
             reply = json.loads(b"".join(iter(lambda: self.process.stdout.read(1) or b"\0", b"\0")))
+            if "error" in reply:
+                message = reply["error"]["message"]
+                raise (PageLeft if "navigated" in message else RuntimeError)(message)
             if "id" in reply:
                 return reply["result"]
 
@@ -35,7 +42,11 @@ class Browser:
 
     def evaluate(self, tab, code):
         options = {"returnByValue": True, "awaitPromise": True}
-        reply = self.call("Runtime.evaluate", tab, expression=code, **options)
+        try:
+            reply = self.call("Runtime.evaluate", tab, expression=code, **options)
+        except PageLeft:
+            # The code is meant for the page that's loading.
+            reply = self.call("Runtime.evaluate", tab, expression=code, **options)
         return reply["result"].get("value")
 
 
