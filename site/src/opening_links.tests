@@ -158,6 +158,7 @@ test "a link opens in a browser that can't save it" {
 }
 
 const question = "Opening it ends the duel that's under way. You can't get it back."
+const finished_question = "Opening it replaces your saved duel. You can't get it back."
 const own_duel = Record { setup: :duel(7, :gold, none), moves: [:lay(0, 0), :lay(0, 4)] }
 
 test "a link asks before it ends a duel that's under way, even from among the puzzles" {
@@ -191,6 +192,35 @@ test "a link asks just when a duel that's under way would lose a move" {
   tab.visit(address_of(lost_game.up_to(19)))
   expect tab.is_visible(question) == does_ask
   expect saved(tab).duel == if does_ask { own } else { lost_game.up_to(19) }
+}
+
+test "checking a link to an earlier move doesn't cost a finished duel its end, or its review" {
+  set_time_limit(120s)
+  tab = open_game(lost_game)
+  tab.click("Review the game")
+  wait(1s)
+  tab.visit("/#duel-000000050002261c243c2a3b19601a3725401d411f0b491b2f57624b35z")
+  expect move_count(tab) == 24
+  expect tab.texts(css("dialog p")) == [finished_question]
+  tab.click("Cancel")
+  expect move_count(tab) == 24 and marks(tab).size == 8
+  tab.reload()
+  expect headline(tab) == "The Skeptic wins, 8 to 4."
+
+  tab.visit(address_of(lost_game.up_to(19)))
+  tab.click("Replace it and open")
+  expect move_count(tab) == 19 and scores(tab) == "3-7" and headline(tab).starts_with("Your turn.")
+}
+
+test "a finished duel's own link opens at once, and another duel's asks" {
+  friends_link = "/#duel-000000050000261c243c2a3b19601a3725401d411f3dba0ce4z"
+  tab = open_game(each(lost_game, lost_game.up_to(19)))
+  tab.visit(address_of(lost_game))
+  expect tab.count(css("dialog")) == 0 and move_count(tab) == 24
+  tab.visit(friends_link)
+  expect tab.is_visible(finished_question)
+  tab.click("Cancel")
+  expect move_count(tab) == 24 and saved(tab).duel == lost_game
 }
 
 test "a link asks in a tab that has missed another's moves" {
