@@ -106,16 +106,13 @@ pub fn Progress.open_unless_costly(edit self, linked: Record) -> Bool {
   require linked.setup is :duel(_, _, _)
 
   spec own = old @duel
-  spec is_under_way = own.moves.size > 0 and not own.game().is_over()
   claim result
-    == (not is_under_way or (linked.setup == own.setup and own.moves.is_prefix_of(linked.moves)))
+    == (own.moves.is_empty()
+      or (linked.setup == own.setup and own.moves.is_prefix_of(linked.moves)))
   claim if result { @mode == :duel and @duel == linked } else { self == old self }
 
-  // Whatever the link, a duel that's under way keeps its moves, and the puzzles aren't touched.
-  claim if is_under_way {
-    @duel.setup == own.setup and own.moves.is_prefix_of(@duel.moves)
-  }
-
+  // Whatever the link, each move of the saved duel is still there, and the puzzles aren't touched.
+  claim every at, move in own.moves { @duel.setup == own.setup and @duel.moves.get(at) == move }
   claim @puzzle == old @puzzle and @solved == old @solved
 
   if @duel.is_under_way() and linked != @duel and not linked.has_passed(@duel) { return false }
