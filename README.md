@@ -17,10 +17,6 @@ It's written in Stet, whose pages are experimental, and it has only been tried i
     stet prove             # proves the claims
     stet release           # writes the site to site/dist
 
-## Open questions
-
-- Should a link ask before it ends a duel that's under way? The ticket has it open at once, but the page keeps one duel, and rule 8 never ends that without a warning. So for now it asks, as rule 20 says. A finished duel is replaced without a question, as it is by New game.
-
 ## The rules
 
 1. The board is five by five. Both players have the same deck, shuffled separately, and an open hand of four. They take turns to lay a card on any empty square, so each lays eleven.
@@ -42,7 +38,7 @@ It's written in Stet, whose pages are experimental, and it has only been tried i
 17. A review ends by opening the costliest turn, or the earliest of equals, unless you're looking back or have gone to the puzzles. It shows its progress, and thinks in a worker, so that it doesn't freeze the page. If the worker can't be loaded, the page does the work itself, one turn at a time, and each takes about as long as a turn of the Inquisitor's. Any change to the duel's moves stops it and clears its marks, and so does a reload. Looking back, hints and reviews never change the game or its save. Choosing a mark, or the end of a review, brings the board and the advice into sight, and "Play from here" too wherever it fits with them.
 18. In a duel, "Copy link" copies a link to the position on the table, past or present, and says so. If the browser refuses, the page shows the link, to be copied by hand. It's the page's address, without any query, and at most 100 more characters. It holds the deal, the opponent and the moves up to that position, and nothing else. A puzzle has no link.
 19. Opening a link makes its position the present of the saved duel, and keeps the puzzles as they were. From there it's a duel like any other. The link then leaves the address, so a reload doesn't go back to it. Other tabs follow, and if the link adds just one move to their duel, they show it as a move that's been made.
-20. As with rule 8, a duel that has a move and isn't over is never ended without a warning. So a link first asks, unless it has all of that duel's moves. Cancel leaves the page as it would be without the link. A finished duel is replaced without asking.
+20. No link drops a move of the saved duel unless you agree, whether or not that duel is over. So a link first asks, unless it has all of that duel's moves. The question calls a duel "under way" only while it is. Cancel leaves the page as it would be without the link.
 21. Whatever follows the `#` in the address is taken for a link. One that's cut short, is otherwise damaged or doesn't hold a legal duel opens no game and saves nothing. A notice that covers nothing says so, in that tab alone, until you close it, lay or flip a card, open a good link or reload.
 
 ## What's proved
@@ -101,7 +97,7 @@ The proofs are about the code in rules/. None of them says what the page draws, 
 - Every duel has a link, which adds at most 100 characters to the address, and no puzzle has one. Reading it gives back just that duel, with the same deal, opponent and moves. That the page copies the position that's shown, and draws the duel that it reads, are only tested.
 - A link that has lost any number of characters from its end gives no duel. That other damage is noticed, by a checksum, is only tested.
 - No link, however damaged, crashes the code that reads it. Placing the deal's three stones is left out of this, and is only tested.
-- The check before a link opens holds it back just when a duel that's under way would lose a move. It doesn't protect a finished duel. A link that it lets through leaves the puzzles as they were. That the page makes this check, asks you and does as you answer is only tested.
+- The check before a link opens holds it back just when the saved duel would lose a move, finished or not. A link that it lets through leaves the puzzles as they were. That the page makes this check, asks you and does as you answer is only tested.
 
 ## What's checked as it runs
 

@@ -41,15 +41,18 @@ def press_enter_in(target):
         browser.call("Input.dispatchKeyEvent", tab, type=kind, **key)
 
 
-def load(fragment):
+def load(fragment, does_ask=False):
     browser.call("Page.navigate", tab, url="about:blank")
     wait_for("location.href", "about:blank")
-    paste(fragment)
+    paste(fragment, does_ask)
 
 
-def paste(fragment):
+def paste(fragment, does_ask=False):
     """This changes only the address of a page that's already open."""
     browser.call("Page.navigate", tab, url=browser.address + fragment)
+    if does_ask:
+        wait_for(texts("dialog .danger"), ["Replace it and open"])
+        press_enter_in("dialog .danger")
     wait_for("location.href", browser.address)
 
 
@@ -83,8 +86,9 @@ with open_browser() as browser:
             press_enter_in(".notice button")
             wait_for(texts(".notice p"), [])
 
-    for go_to in [load, paste]:
-        go_to(FIRST)
+    # The second time round, the lost game is the saved duel.
+    for go_to, does_ask in [(load, False), (paste, True)]:
+        go_to(FIRST, does_ask)
         wait_for(texts(".headline strong"), ["Your turn."])
         go_to(LOST)
         wait_for(texts(".headline strong"), ["The Skeptic wins, 8 to 4."])

@@ -236,6 +236,7 @@ test "a link that's pasted into a page that's scrolled down shows its board, or 
   scroll_page(tab, move_numbered(1), 0.0)
   expect not is_in_sight(tab, css(".board"), 667)
   tab.visit(address)
+  if part == ".board" { tab.click("Replace it and open") }
   wait(1s)
   expect is_in_sight(tab, css(part), 667)
 }

@@ -179,19 +179,27 @@ test "a link asks before it ends a duel that's under way, even from among the pu
   }
 }
 
-test "a link asks just when a duel that's under way would lose a move" {
-  (own, does_ask) = each(
-    (Record { setup: own_duel.setup }, false),
-    (lost_game.up_to(2), false),
-    (lost_game.up_to(19), false),
-    (lost_game.up_to(21), true),
-    (lost_game, false),
-    (Record { setup: :duel(5, :blue, none), moves: lost_game.moves[..2] }, true),
+test "a link asks just when the saved duel would lose a move, and says if that's under way" {
+  (own, asked): (Record, List<Text>) = each(
+    (Record { setup: own_duel.setup }, []),
+    (lost_game.up_to(2), []),
+    (lost_game.up_to(19), []),
+    (lost_game.up_to(21), [question]),
+    (lost_game, [finished_question]),
+    (Record { setup: :duel(5, :blue, none), moves: lost_game.moves[..2] }, [question]),
   )
   tab = open_game(own)
   tab.visit(address_of(lost_game.up_to(19)))
-  expect tab.is_visible(question) == does_ask
-  expect saved(tab).duel == if does_ask { own } else { lost_game.up_to(19) }
+  expect tab.texts(css("dialog p")) == asked
+  expect saved(tab).duel == if asked.is_empty() { lost_game.up_to(19) } else { own }
+}
+
+test "the question stops calling a duel under way once the opponent has finished it" {
+  tab = open_game(lost_game.up_to(23))
+  tab.visit(address_of(own_duel))
+  expect tab.texts(css("dialog p")) == [question]
+  wait(20s)
+  expect tab.texts(css("dialog p")) == [finished_question] and saved(tab).duel == lost_game
 }
 
 test "checking a link to an earlier move doesn't cost a finished duel its end, or its review" {

@@ -101,7 +101,7 @@ pub fn Progress.open(edit self, record: Record) {
   }
 }
 
-// Opens a link's duel, unless that would cost moves of one that's under way. Then it returns false.
+// Opens a link's duel, unless that would cost the saved one a move. Then it returns false.
 pub fn Progress.open_unless_costly(edit self, linked: Record) -> Bool {
   require linked.setup is :duel(_, _, _)
 
@@ -115,7 +115,7 @@ pub fn Progress.open_unless_costly(edit self, linked: Record) -> Bool {
   claim every at, move in own.moves { @duel.setup == own.setup and @duel.moves.get(at) == move }
   claim @puzzle == old @puzzle and @solved == old @solved
 
-  if @duel.is_under_way() and linked != @duel and not linked.has_passed(@duel) { return false }
+  if not @duel.moves.is_empty() and linked != @duel and not linked.has_passed(@duel) { return false }
   @open(linked)
   true
 }

@@ -7,7 +7,7 @@ import ./session
 
 pub var is_link_unreadable = false
 
-// A link's duel, while the person is asked whether it should end their own.
+// A link's duel, while the person is asked whether it should replace their own.
 pub var offered: Record? = none
 
 live address_without_link = router.url.cut('#').0

@@ -111,7 +111,7 @@ view Sending() {
     </p>
     <p>
       <b>"Opening a link"</b>
-      " makes that position the present of your duel, with the same opponent and the same cards still to be drawn. If that would end a duel that's under way, you're asked first. A link that's cut short opens nothing."
+      " makes that position the present of your duel, with the same opponent and the same cards still to be drawn. If your own duel would lose a move, even once it's over, you're asked first. A link that's cut short opens nothing."
     </p>
   </div>
 }
