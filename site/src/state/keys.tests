@@ -1,6 +1,9 @@
 // Keys that are held down.
+import json
 import test_tabs { BrowserTab }
-import ../helpers { headline, lost_game, open_game, saved }
+import ../helpers { headline, lost_game, moves_named, open_game, open_save, saved, square }
+import ../rules/progress { Progress }
+import ../rules/record { Record }
 
 with test_tabs
 
@@ -26,4 +29,29 @@ test "holding B or F runs through the moves, and loses none" {
   expect headline(tab).starts_with("Move 13 of 24.")
   hold(tab, "f", 4)
   expect headline(tab).starts_with("Move 18 of 24.") and saved(tab).duel == lost_game
+}
+
+test "whichever key makes an Undo, and however long it's held, each press makes just one" {
+  set_time_limit(120s)
+  puzzle = Record { setup: :puzzle(8), moves: moves_named("A2 1D4 B4 1A1") }
+
+  // A save, and how many moves are left after one Undo and after two.
+  (save, counts) = each(
+    (Progress { duel: lost_game }, [21, 19]),
+    (Progress { duel: Record { ..lost_game, setup: :duel(5, :blue, none) } }, [23, 22]),
+    (Progress { mode: :puzzles, puzzle }, [3, 2]),
+  )
+  (target, chord) = each(
+    (square("C3"), "ctrl+z"),
+    ("Undo", "ctrl+z"),
+    ("Undo", "enter"),
+    ("Undo", "shift+enter"),
+    ("Undo", "space"),
+  )
+  tab = open_save(json.encode(save))
+  tab.focus(target)
+  for at, repeats in [1, 30] {
+    hold(tab, chord, repeats)
+    expect saved(tab).current() == save.current().up_to(counts[at])
+  }
 }
