@@ -40,6 +40,7 @@ It's written in Stet, whose pages are experimental, and it has only been tried i
 19. Opening a link makes its position the present of the saved duel, and keeps the puzzles as they were. From there it's a duel like any other. The link then leaves the address, so a reload doesn't go back to it. Other tabs follow, and if the link adds just one move to their duel, they show it as a move that's been made.
 20. No link drops a move of the saved duel unless you agree, whether or not that duel is over. So a link first asks, unless it has all of that duel's moves. The question calls a duel "under way" only while it is. Cancel leaves the page as it would be without the link.
 21. Whatever follows the `#` in the address is taken for a link. One that's cut short, is otherwise damaged or doesn't hold a legal duel opens no game and saves nothing. A notice that covers nothing says so, in that tab alone, until you close it, lay or flip a card, open a good link or reload.
+22. One press of a key makes at most one Undo, however long it's held, in a duel or a puzzle. Holding B or F runs through the moves.
 
 ## What's proved
 
@@ -112,7 +113,7 @@ Besides the things named above:
 - That links which have been sent keep their meaning. Four are written out in full.
 - Copying to a real clipboard, showing the link when the browser refuses, and the notice about a damaged link.
 - That each puzzle can be won, and needs all of its flips.
-- All that the page shows and does: its words and drawings, that it shows the whole of a chain, saving, the notice, the warning before a deal, that looking loses nothing, the keyboard, and how it fits and scrolls on screens of each size.
+- All that the page shows and does: its words and drawings, that it shows the whole of a chain, saving, the notice, the warning before a deal, that looking loses nothing, the keyboard, held keys included, and how it fits and scrolls on screens of each size.
 - "Play from here" and its question, the words and marks of a hint or a review, and when they go. Worths are also compared with a slow model.
 - That a review thinks in a worker, and finishes without one. How long it takes was only measured by hand: a review of 22 turns took about 1.5 seconds, and a hint under 0.2.
 - That a cascade's shouts and verdicts are seen, in order, and aren't played again. No test checks the other animations.

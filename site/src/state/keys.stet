@@ -29,7 +29,8 @@ pub fn press(event: KeyEvent) {
   match shortcut {
     :pick_up(slot) => selection.pick_up(slot)
     :put_down => selection.clear()
-    :undo => session.undo()
+    // There's no redo, so a key that's held down mustn't go on taking moves back.
+    :undo => if not event.repeat { session.undo() }
     :start => session.look_at(0)
     :back => session.step_back()
     :forward => session.step_forward()
