@@ -1,5 +1,5 @@
 #!/usr/bin/env python3
-"""In high contrast, each card has to show whose it is, just as the swatch by that player's score does.
+"""In high contrast, each card has to show its words, its verdict and its owner's swatch's color.
 
 A page test can't force colors, so this needs a real tab. It goes by the pixels in a picture of it.
 """
@@ -7,11 +7,22 @@ import itertools, json, time
 
 from browser import open_browser
 
-# Move 19 of the lost game of site/src/helpers.tests.
+# The lost game of site/src/helpers.tests, and its move 19.
+LOST = "#duel-000000050002261c243c2a3b19601a3725401d411f0b491b2f202c2d114a833faaa5z"
 MOVE_19 = "#duel-000000050002261c243c2a3b19601a3725401d411f0b491b2f57624b35z"
+
+SCREENS = list(itertools.product(["dark", "light"], [(1280, 800), (390, 800), (320, 640)]))
+
+# Ways to look at the board: what to click, and what's then on the page.
+PEEK = (".tools button", ".tools [aria-pressed=true]")
+HINT = (".coach button", ".square .advised")
+HOLD_A_CARD = (".own .slot", "[data-forecast]")
 
 HELPERS = """
   const find = target => document.querySelector(target);
+  const isDrawn = target => !!find(target)?.checkVisibility();
+  const cardsOf = name =>
+    [...document.querySelectorAll(`.square[aria-label*=": ${name}"]`)].map(({id}) => `#${id} .face`);
   let picture;
 
   async function develop(png) {
@@ -83,27 +94,61 @@ def card(name):
     return f"#square-{'ABCDE'.index(name[0]) + 5 * (int(name[1]) - 1)} .face"
 
 
-def expect_owners(blues, golds, step):
+def expect_readable(target, step):
+    ground, *inks = colors(target)
+    assert any(contrast(ground, ink) >= 7 for ink in inks), f"{step}: {target} can't be read"
+
+
+def expect_the_board(count, step, has_verdicts=True):
     take_picture()
-    for blue, gold in zip(blues, golds):
-        ratio = contrast(colors(blue)[0], colors(gold)[0])
-        assert ratio >= 7, f"{step}: {blue} and {gold} look alike"
-    for player, cards in [("blue", blues), ("gold", golds)]:
-        swatch = colors(f".{player} .points .swatch")[0]
-        for face in cards:
-            assert colors(face)[0] == swatch, f"{step}: {face} isn't like {player}'s swatch"
+    blues, golds = [browser.evaluate(tab, f"cardsOf('{name}')") for name in ["You", "The Skeptic"]]
+    assert len(blues + golds) == count
+    assert set(map(card, ["D3", "B3", "A1"])) <= set(blues)
+    assert set(map(card, ["E3", "A3", "C5"])) <= set(golds)
+
+    fills = {face: colors(face)[0] for face in blues + golds}
+    for blue, gold in itertools.product(blues, golds):
+        assert contrast(fills[blue], fills[gold]) >= 7, f"{step}: {blue} and {gold} look alike"
+    for player, faces in [("blue", blues), ("gold", golds)]:
+        swatch = f".{player} .points .swatch"
+        expect_readable(swatch, step)
+        for face in faces:
+            assert fills[face] == colors(swatch)[0], f"{step}: {face} isn't like {swatch}"
+            words = "sentence" if browser.evaluate(tab, f"isDrawn('{face} .sentence')") else "gist"
+            expect_readable(f"{face} .{words}", step)
+            if has_verdicts:
+                expect_readable(f"{face} .stamp", step)
 
 
 with open_browser() as browser:
     tab = browser.open_tab(HELPERS)
-    browser.call("Page.navigate", tab, url=browser.address + MOVE_19)
-    wait_for("#move-19")
+    for link, moves, count, looks in [
+        (MOVE_19, 19, 18, [PEEK, HOLD_A_CARD, HINT]),
+        (LOST, 24, 22, [PEEK]),
+    ]:
+        browser.call("Page.navigate", tab, url=browser.address + link)
+        wait_for(f"#move-{moves}")
+        for scheme, size in SCREENS:
+            step = f"move {moves}, {scheme}, {size}"
+            set_screen(scheme, *size)
+            expect_the_board(count, step)
+            for look in looks:
+                click(*look)
+                expect_the_board(count, f"{step}, after {look[0]}", has_verdicts=look != PEEK)
 
-    # Each has a true card, a false one and an undecided one.
-    blues, golds = [list(map(card, names.split())) for names in ["D3 B3 A1", "E3 A3 C5"]]
-    for scheme, size in itertools.product(["dark", "light"], [(1280, 800), (390, 800)]):
-        set_screen(scheme, *size)
-        expect_owners(blues, golds, f"{scheme}, {size}")
-        click(".tools button", ".tools [aria-pressed=true]")
-        expect_owners(blues, golds, f"{scheme}, {size}, peeking")
-        click(".tools button", ".tools [aria-pressed=false]")
+                # Looking back and returning ends any of them.
+                click(".steps :nth-child(2)", ".headline.past")
+                click(".steps :last-child", ".headline:not(.past)")
+
+    # Stet's look lets a control that's chosen keep its own colors, so those have to suit too.
+    for scheme in ["dark", "light"]:
+        set_screen(scheme, 1280, 800)
+        click("[role=tab]", ".coach")
+        take_picture()
+        for part in ["b", ".ordinal"]:
+            expect_readable(f"[aria-current=step] {part}", scheme)
+        click("[role=tab] + *", ".brief")
+        click(*HOLD_A_CARD)
+        take_picture()
+        for target in [".brief [aria-pressed=true]", ".slot[aria-pressed=true] .back"]:
+            expect_readable(target, scheme)
