@@ -41,6 +41,7 @@ It's written in Stet, whose pages are experimental, and it has only been tried i
 20. No link drops a move of the saved duel unless you agree, whether or not that duel is over. So a link first asks, unless it has all of that duel's moves. The question calls a duel "under way" only while it is. Cancel leaves the page as it would be without the link.
 21. Whatever follows the `#` in the address is taken for a link. One that's cut short, is otherwise damaged or doesn't hold a legal duel opens no game and saves nothing. A notice that covers nothing says so, in that tab alone, until you close it, lay or flip a card, open a good link or reload.
 22. One press of a key makes at most one Undo, however long it's held, in a duel or a puzzle. Holding B or F runs through the moves.
+23. In high contrast, dark or light, Blue's cards are filled in and Gold's are open, whatever their verdicts and during a peek. A small card of the same kind stands beside each player's score.
 
 ## What's proved
 
@@ -116,12 +117,13 @@ Besides the things named above:
 - All that the page shows and does: its words and drawings, that it shows the whole of a chain, saving, the notice, the warning before a deal, that looking loses nothing, the keyboard, held keys included, and how it fits and scrolls on screens of each size.
 - "Play from here" and its question, the words and marks of a hint or a review, and when they go. Worths are also compared with a slow model.
 - That a review thinks in a worker, and finishes without one. How long it takes was only measured by hand: a review of 22 turns took about 1.5 seconds, and a hint under 0.2.
+- That high contrast shows each card's owner, words and verdict. It's read from pictures of Chromium, with forced colors emulated.
 - That a cascade's shouts and verdicts are seen, in order, and aren't played again. No test checks the other animations.
 - That one tab doesn't save over what was done in another, even while it's thinking. The browser has no lock, so a move can still be lost if two tabs save within a few milliseconds, or if the browser is killed within a minute of it.
 
 ## The code
 
-It's all in site/src, apart from the scripts in test/, which check two real tabs, a cascade's animations, a review's worker and a real clipboard.
+It's all in site/src, apart from the scripts in test/, which check two real tabs, a cascade's animations, a review's worker, a real clipboard and high contrast.
 
 | Where | What it has |
 |-|-|

@@ -21,6 +21,12 @@ body { min-height: 100dvh; background: var(--night) radial-gradient(ellipse at 5
 .blue { --owner: #8ec9ff }
 .gold { --owner: #f7c566 }
 
+/* High contrast has just two colors to spare, so Blue's cards are filled in and Gold's are open. */
+@media (forced-colors: active) {
+  .blue { --owner-fill: CanvasText; --owner-ink: Canvas }
+  .gold { --owner-fill: Canvas; --owner-ink: CanvasText }
+}
+
 [data-verdict="true"] { --verdict: var(--true) }
 [data-verdict="false"] { --verdict: var(--false) }
 [data-verdict="undecided"] { --verdict: var(--undecided) }

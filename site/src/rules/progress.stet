@@ -115,7 +115,10 @@ pub fn Progress.open_unless_costly(edit self, linked: Record) -> Bool {
   claim every at, move in own.moves { @duel.setup == own.setup and @duel.moves.get(at) == move }
   claim @puzzle == old @puzzle and @solved == old @solved
 
-  if not @duel.moves.is_empty() and linked != @duel and not linked.has_passed(@duel) { return false }
+  if not @duel.moves.is_empty() and linked != @duel and not linked.has_passed(@duel) {
+    return false
+  }
+
   @open(linked)
   true
 }

@@ -37,3 +37,9 @@ li { display: flex; align-items: start; gap: 4px; margin: 0 }
 .ordinal { font-variant-numeric: tabular-nums; text-align: end }
 b { color: var(--owner); font-weight: 600 }
 em { color: var(--foreground) }
+
+/* The look exempts the shown move from high contrast, where its own colors may not be readable. */
+@media (forced-colors: active) {
+  .move[aria-current] { background: Highlight; color: HighlightText }
+  .move[aria-current] :is(b, em) { color: inherit }
+}

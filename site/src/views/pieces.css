@@ -73,6 +73,18 @@
   .stamp { font-size: 14.5cqw }
 }
 
+@media (forced-colors: active) {
+  .face, .face[data-verdict] {
+    forced-color-adjust: none;
+    background-color: var(--owner-fill);
+    color: var(--owner-ink);
+    box-shadow: inset 0 0 0 1px CanvasText;
+  }
+
+  .face[data-verdict="undecided"] { box-shadow: none; outline-color: var(--owner-ink) }
+  .face .stamp { background: none; color: inherit }
+}
+
 @keyframes stamp { from { opacity: 0; scale: 2.2 } }
 
 svg { position: absolute; inset: 0; width: 100%; height: 100%; overflow: visible; pointer-events: none }

@@ -5,3 +5,7 @@ nav button.solved { background: #1c5a43; color: #d5ffe9 }
 nav button[aria-pressed="true"] { box-shadow: inset 0 0 0 2px white }
 b { color: var(--paper) }
 details, summary { margin: 0; padding: 0; border: none }
+
+@media (forced-colors: active) {
+  nav button[aria-pressed="true"] { background: Highlight; color: HighlightText }
+}

@@ -17,6 +17,14 @@ p { margin: 0 }
 .points { display: flex; align-items: baseline; gap: 4px }
 .score { color: var(--owner); font: 700 2.3rem/1 var(--font-sans); animation: swell .5s }
 
+/* In high contrast the score has no color, so a small card beside it shows which are this player's. */
+.swatch { display: none; width: 18px; height: 18px; border: 1px solid CanvasText; border-radius: 3px; background: var(--owner-fill); forced-color-adjust: none }
+
+@media (forced-colors: active) {
+  .swatch { display: block }
+  .slot[aria-pressed="true"] .back { color: CanvasText }
+}
+
 .flips { display: flex; align-items: center; gap: 5px; min-height: 18px; color: var(--muted-foreground); font-size: .75rem }
 .token { display: grid; place-items: center; width: 18px; height: 18px; border-radius: 50%; background: var(--owner); color: var(--ink); font-size: 10px }
 

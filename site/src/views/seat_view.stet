@@ -26,6 +26,7 @@ pub view SeatView(player: Player) {
         </p>
       </div>
       <p class="points">
+        <span class="swatch"></span>
         <b class="score" key={game.board.score(player)}>"{game.board.score(player)}"</b>
         <small>"true"</small>
       </p>
