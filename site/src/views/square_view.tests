@@ -1,6 +1,9 @@
-// When a cascade plays. A page test skips all animations, so test/shouts.py checks how it looks.
+// When a cascade plays, and how a square is read out. A page test skips all animations, so
+// test/shouts.py checks how a cascade looks.
 import test_tabs { BrowserTab, becomes_true, css, open_tab, wait }
-import ../helpers { flip, hand_card, lay, open_duel, open_puzzle, shouters, square }
+import ../helpers {
+  flip, hand_card, lay, lost_game, open_duel, open_game, open_puzzle, shouters, square,
+}
 import ../rules/opponent { Level }
 
 with test_tabs
@@ -120,4 +123,19 @@ test "another tab's move ends a peek, and is still shouted" {
   second.click("Peek at backs")
   flip(first, "B3")
   expect shouters(second) == liars and second.attribute("Peek at backs", "aria-pressed") == "false"
+}
+
+test "during a peek a screen reader is given each card's back, with no verdict" {
+  tab = open_game(lost_game.up_to(19))
+  tab.click("Peek at backs")
+  expect ["E3", "B3", "D2", "C2"].map(name => tab.name_of(square(name))) == [
+    "E3: The Skeptic's card, with “The card on my right is true” on its back",
+    "B3: Your card, with “A card above or below is false” on its back",
+    "D2: a fixed fact, true",
+    "C2: empty",
+  ]
+
+  tab.click("Peek at backs")
+  expect tab.name_of(square("E3"))
+    == "E3: The Skeptic said “The card on my left is true”, which is true"
 }
