@@ -2,9 +2,11 @@
 // test/shouts.py checks how a cascade looks.
 import test_tabs { BrowserTab, becomes_true, css, open_tab, wait }
 import ../helpers {
-  flip, hand_card, lay, lost_game, open_duel, open_game, open_puzzle, shouters, square,
+  flip, hand_card, lay, lost_game, move_numbered, open_duel, open_game, open_puzzle, shouters,
+  square,
 }
 import ../rules/opponent { Level }
+import ../rules/record { Record }
 
 with test_tabs
 
@@ -138,4 +140,48 @@ test "during a peek a screen reader is given each card's back, with no verdict" 
   tab.click("Peek at backs")
   expect tab.name_of(square("E3"))
     == "E3: The Skeptic said “The card on my left is true”, which is true"
+}
+
+// Each card's name has to have just the owner, the words and any verdict that are drawn on it.
+fn expect_read_as_drawn(tab: BrowserTab) {
+  for player in ["blue", "gold"] {
+    owner = tab.texts(css(".seat.{player} h2"))[0]
+    cards = ".square:has(.laid .{player})"
+    (names, sentences) = (tab.texts(css("{cards} .name")), tab.texts(css("{cards} .sentence")))
+    stamps = tab.texts(css("{cards} .stamp"))
+    expect not names.is_empty()
+    for at, name in names {
+      expect tab.name_of(square(name))
+        == if stamps.is_empty() {
+          whose = if owner == "You" { "Your" } else { "{owner}'s" }
+          "{name}: {whose} card, with “{sentences[at]}” on its back"
+        } else {
+          "{name}: {owner} said “{sentences[at]}”, which is {stamps[at]}"
+        }
+    }
+  }
+}
+
+test "however the board is looked at, each card is read just as it's drawn" {
+  set_time_limit(120s)
+  tab = match each("opponent", "friends", "past", "puzzle") {
+    "opponent" => open_game(lost_game.up_to(19))
+    "friends" => open_game(Record { setup: :duel(5, :blue, none), moves: lost_game.moves[..17] })
+    "past" => {
+      past = open_game(lost_game)
+      past.click(move_numbered(15))
+      past
+    }
+    else => open_puzzle(9)
+  }
+
+  for target in ["Check again", "Peek at backs", square("B3"), "Close the reasons"] {
+    tab.click(target)
+    for time in [1s, 10s] {
+      expect_read_as_drawn(tab)
+      wait(time)
+    }
+
+    expect_read_as_drawn(tab)
+  }
 }
