@@ -42,6 +42,7 @@ It's written in Stet, whose pages are experimental, and it has only been tried i
 21. Whatever follows the `#` in the address is taken for a link. One that's cut short, is otherwise damaged or doesn't hold a legal duel opens no game and saves nothing. A notice that covers nothing says so, in that tab alone, until you close it, lay or flip a card, open a good link or reload.
 22. One press of a key makes at most one Undo, however long it's held, in a duel or a puzzle. Holding B or F runs through the moves.
 23. In high contrast, dark or light, Blue's cards are filled in and Gold's are open, whatever their verdicts and during a peek. A small card of the same kind stands beside each player's score.
+24. A screen reader is given each card on the board as it's drawn: its square, owner, words and verdict. During a peek that's its hidden side, named as the back, with no verdict. During Check again it's the verdict that has been reached so far.
 
 ## What's proved
 
@@ -117,7 +118,7 @@ Besides the things named above:
 - All that the page shows and does: its words and drawings, that it shows the whole of a chain, saving, the notice, the warning before a deal, that looking loses nothing, the keyboard, held keys included, and how it fits and scrolls on screens of each size.
 - "Play from here" and its question, the words and marks of a hint or a review, and when they go. Worths are also compared with a slow model.
 - That a review thinks in a worker, and finishes without one. How long it takes was only measured by hand: a review of 22 turns took about 1.5 seconds, and a hint under 0.2.
-- That high contrast shows each card's owner, words and verdict. It's read from pictures of Chromium, with forced colors emulated.
+- That high contrast and a screen reader give each card's owner, words and verdict. The tests read pictures of Chromium with forced colors emulated, and the squares' accessible names. No real screen reader has been tried.
 - That a cascade's shouts and verdicts are seen, in order, and aren't played again. No test checks the other animations.
 - That one tab doesn't save over what was done in another, even while it's thinking. The browser has no lock, so a move can still be lost if two tabs save within a few milliseconds, or if the browser is killed within a minute of it.
 

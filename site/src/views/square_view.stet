@@ -3,10 +3,11 @@ import icons { Icon }
 import ../rules/board { Board }
 import ../rules/cards { Laid }
 import ../rules/squares { Square, square_name }
+import ../rules/statements { Statement, Verdict }
 import ../state/coach
 import ../state/selection
 import ../state/session
-import ../words/game_words { player_name }
+import ../words/game_words { player_name, possessive }
 import ../words/statement_words { sentence }
 import ./pieces { Face, Stone }
 
@@ -73,28 +74,33 @@ view LaidCard(square: Square, laid: Laid) {
   cascade = session.cascade
   place = cascade.find_where(change => change.square == square)
   is_exposed = place is some(at) and cascade[at].from == :truthful and cascade[at].to == :lying
-  (verdict, wait) = match selection.attention {
-    :rechecking(recheck) => (recheck.verdict(square), 0s)
-    else => (session.game.board.verdict(square), session.cascade_step * (place else 0))
-  }
+  is_rechecking = selection.attention is :rechecking(_)
+  wait = if is_rechecking { 0s } else { session.cascade_step * (place else 0) }
+  (statement, verdict) = face_of(square, laid)
 
   <span
     class="laid"
     class.flipped={laid.is_flipped}
-    class.at-rest={place is none and selection.attention is not :rechecking(_)}
+    class.at-rest={place is none and not is_rechecking}
     style.--wait="{wait.ms()}ms"
   >
-    if selection.is_peeking {
-      <Face statement={laid.underside()} owner={laid.owner}/>
-    } else {
-      <Face statement={laid.showing()} owner={laid.owner} verdict={verdict}/>
-    }
+    // Without the key, a peek could fade in from the front's colors, or wait for a cascade.
+    <Face statement={statement} owner={laid.owner} verdict={verdict} key={selection.is_peeking}/>
     if laid.is_flipped { <span class="lock"><Icon name={icons.lock}/></span> }
     if is_exposed { <span class="shout">"Liar!"</span> }
     if selection.foreseen.first_where(change => change.square == square) is some(change) {
       <span class="omen" data-verdict={change.to.word}>"→ {change.to.word}"</span>
     }
   </span>
+}
+
+// What a card shows now, both in its drawing and to a screen reader. Only a back has no verdict.
+fn face_of(square: Square, laid: Laid) -> (Statement, Verdict?) {
+  match selection.attention {
+    :peeking => (laid.underside(), none)
+    :rechecking(recheck) => (laid.showing(), recheck.verdict(square))
+    else => (laid.showing(), session.game.board.verdict(square))
+  }
 }
 
 fn describe(board: Board, square: Square) -> Text {
@@ -104,8 +110,13 @@ fn describe(board: Board, square: Square) -> Text {
     :empty => "empty"
     :stone(_) => "a fixed fact, {board.verdict(square).word}"
     :card(laid) => {
-      owner = player_name(session.setup, laid.owner)
-      "{owner} said “{sentence(laid.showing())}”, which is {board.verdict(square).word}"
+      (statement, verdict) = face_of(square, laid)
+      words = "“{sentence(statement)}”"
+      if verdict is some(shown) {
+        "{player_name(session.setup, laid.owner)} said {words}, which is {shown.word}"
+      } else {
+        "{possessive(session.setup, laid.owner)} card, with {words} on its back"
+      }
     }
   }
 }

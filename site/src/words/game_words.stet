@@ -14,9 +14,11 @@ pub fn player_name(setup: Setup, player: Player) -> Text {
 
 fn is_you(setup: Setup, player: Player) -> Bool { not setup.is_person(player.other()) }
 
-pub fn turn_heading(setup: Setup, player: Player) -> Text {
-  if is_you(setup, player) { "Your turn." } else { "{player_name(setup, player)}'s turn." }
+pub fn possessive(setup: Setup, player: Player) -> Text {
+  if is_you(setup, player) { "Your" } else { "{player_name(setup, player)}'s" }
 }
+
+pub fn turn_heading(setup: Setup, player: Player) -> Text { "{possessive(setup, player)} turn." }
 
 pub fn result_sentence(setup: Setup, game: Game) -> Text {
   winner = game.leader() else return "A draw, at {game.board.score(:blue)} each."
