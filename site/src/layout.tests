@@ -7,6 +7,7 @@ import ./helpers {
 }
 import ./rules/progress { Progress }
 import ./rules/puzzles { puzzles }
+import ./rules/record { Record }
 import ./rules/squares { all_squares, square_name }
 
 with test_tabs
@@ -282,5 +283,46 @@ test "at a mark, the board comes first, then the advice, and then Play from here
     }
 
     expect is_in_sight(tab, css(".board"), height)
+  }
+}
+
+fn on_a_phone(save: Progress, width: Int, height: Int) -> BrowserTab {
+  tab = open_blank_tab()
+  tab.add_touch_screen()
+  tab.resize(width, height)
+  tab.store(:local, save_key, json.encode(save))
+  tab.visit("/")
+  tab
+}
+
+// Taps a card, scrolls just far enough to reach its Flip button, and presses that.
+fn reach_down_and_flip(tab: BrowserTab, name: Str, height: Int) {
+  tab.tap(square(name))
+  button = "Flip {name}"
+  scroll_page(tab, button, F64(height) - tab.bounding_box(button).height)
+  tab.tap(button)
+}
+
+test "on a phone, a flip's shout is in sight with the board, the line above it and the hand" {
+  set_time_limit(120s)
+  tab = on_a_phone(Progress { duel: lost_game.up_to(19) }, 375, 667)
+  reach_down_and_flip(tab, "A3", 667)
+  news = css(".headline p", text: "You flipped A3: true.")
+  for part in [square("A2", ".shout"), css(".board"), css(".headline"), news, css(".own")] {
+    expect is_in_sight(tab, part, 667)
+  }
+
+  // Text that's just for a screen reader is a pixel wide.
+  expect tab.bounding_box(news).width > 100.0
+}
+
+test "on a phone, a puzzle's result and Next puzzle are in sight with the board" {
+  set_time_limit(120s)
+  (width, height) = each((375, 667), (390, 800))
+  tab = on_a_phone(Progress { mode: :puzzles, puzzle: Record { setup: :puzzle(4) } }, width, height)
+  reach_down_and_flip(tab, "B3", height)
+  for target in [hand_card(1), square("A2")] { tab.tap(target) }
+  for part in [css(".board"), css(".headline strong", text: "You win, 2 to 1."), "Next puzzle"] {
+    expect is_in_sight(tab, part, height)
   }
 }
