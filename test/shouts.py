@@ -143,3 +143,17 @@ with open_browser() as browser:
     for link, outcome in [(BEFORE_FLIP, ".history li:nth-child(15)"), (AFTER_FLIP, "#square-11 .lock")]:
         browser.evaluate(tab, f"location.hash = '{link}'")
         expect_quiet("opening a link", play([], outcome))
+
+    # On a phone the Flip button is far below the board, which has to be back for the first shout.
+    screen = {"width": 375, "height": 667, "deviceScaleFactor": 1, "mobile": True}
+    browser.call("Emulation.setDeviceMetricsOverride", tab, **screen)
+    play(["[role=tab] + *", "body:has(.brief) .commands > :last-child", FLIP_B3[0]], FLIP_B3[1])
+    browser.evaluate(tab, "scrollTo(0, document.body.scrollHeight)")
+    expect_the_cascade(play(FLIP_B3[1:], IS_FLIPPED))
+
+    # A result grows into its place, and all of it has to be in sight once it has.
+    browser.evaluate(tab, "scrollTo(0, document.body.scrollHeight)")
+    play([".slot:enabled", "body:has([data-forecast]) #square-5"], ".headline.over")
+    for part in [".headline", ".headline button", ".board"]:
+        browser.evaluate(tab, "document.getAnimations().forEach(each => each.finish())")
+        assert browser.evaluate(tab, f"isSeen(find('{part}'))"), f"{part} is out of sight"

@@ -1,9 +1,9 @@
 // Where things are on the screen. These run in Chromium.
 import json
-import test_tabs { BrowserTab, css, open_blank_tab, wait }
+import test_tabs { BrowserTab, css, open_blank_tab, open_tab, wait }
 import ./helpers {
-  address_of, hand_card, lost_game, move_numbered, open_duel, open_game, open_puzzle, open_save,
-  save_key, square,
+  address_of, flip, hand_card, lay, lost_game, move_numbered, open_duel, open_game, open_puzzle,
+  open_save, save_key, square,
 }
 import ./rules/progress { Progress }
 import ./rules/puzzles { puzzles }
@@ -325,4 +325,76 @@ test "on a phone, a puzzle's result and Next puzzle are in sight with the board"
   for part in [css(".board"), css(".headline strong", text: "You win, 2 to 1."), "Next puzzle"] {
     expect is_in_sight(tab, part, height)
   }
+}
+
+// Checks what's in sight after a move on the named square, made while the line above the board was
+// `before` pixels from the top of the window.
+fn expect_to_see_the_move(tab: BrowserTab, name: Str, before: F64, height: Int) {
+  (line, board) = (tab.bounding_box(css(".middle")), tab.bounding_box(css(".board")))
+  steps = tab.bounding_box(css(".steps"))
+  hand = tab.bounding_boxes(css(".own")).first() else board
+
+  // The steps stick to the foot of the window, so the board needs room for them too.
+  foot = board.y + board.height + steps.height
+  choices = [
+    (min(line.y, hand.y), max(foot, hand.y + hand.height)),
+    (line.y, foot),
+    (board.y, foot),
+  ]
+
+  if choices.first_where(((top, bottom)) => bottom - top <= F64(height)) is some((top, bottom)) {
+    expect top >= -1.0 and bottom <= F64(height) + 1.0
+    moved = line.y - before
+    if top - moved >= 0.0 and bottom - moved <= F64(height) { expect moved.abs() < 1.0 }
+  } else {
+    expect board.y <= 1.0 and foot >= F64(height) - 1.0
+  }
+
+  card = tab.bounding_box(square(name))
+  expect card.y >= -1.0 and card.y + card.height <= steps.y + 1.0
+}
+
+test "however the page is scrolled, a move shows all that fits, and scrolls only if it has to" {
+  set_time_limit(120s)
+
+  // On the three shortest of these, there's no room for the hand, then the line, and then the
+  // board.
+  (width, height) = each((375, 667), (375, 520), (375, 430), (844, 390), (768, 1024), (1280, 560))
+
+  // This flips a card in the top row, lays one in the bottom row, or lays the last card.
+  (count, first, last, name) = each(
+    (19, square("A1"), "Flip A1", "A1"),
+    (19, hand_card(1), square("A5"), "A5"),
+    (23, hand_card(2), square("E5"), "E5"),
+  )
+  tab = open_game(Record { setup: :duel(5, :blue, none), moves: lost_game.moves[..count] })
+  tab.resize(width, height)
+  for y in [-350.0, -20.0, 10.0, 50.0, 300.0] {
+    tab.click(first)
+    tab.focus(last)
+    scroll_page(tab, css(".headline"), y)
+    before = tab.bounding_box(css(".middle")).y
+    tab.press("enter")
+    expect_to_see_the_move(tab, name, before, height)
+    tab.press("ctrl+z")
+  }
+}
+
+test "the page doesn't scroll for the opponent's move, or for one that's made in another tab" {
+  set_time_limit(120s)
+  is_opponents = each(true, false)
+  duel = if is_opponents { lost_game } else { Record { ..lost_game, setup: :duel(5, :blue, none) } }
+  tab = on_a_phone(Progress { duel: duel.up_to(14) }, 375, 667)
+  lay(tab, 1, "B2")
+  scroll_page(tab, square("C3"), 0.0)
+  before = top_of(tab, css(".board"))
+  if not is_opponents {
+    other = open_tab("/")
+    flip(other, "B3")
+    lay(other, 2, "D5")
+  }
+
+  wait(20s)
+  expect tab.count(css(".history li")) == 17
+  expect before < 0.0 and top_of(tab, css(".board")) == before
 }
