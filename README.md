@@ -43,6 +43,7 @@ It's written in Stet, whose pages are experimental, and it has only been tried i
 22. One press of a key makes at most one Undo, however long it's held, in a duel or a puzzle. Holding B or F runs through the moves.
 23. In high contrast, dark or light, Blue's cards are filled in and Gold's are open, whatever their verdicts and during a peek. A small card of the same kind stands beside each player's score.
 24. A screen reader is given each card on the board as it's drawn: its square, owner, words and verdict. During a peek that's its hidden side, named as the back, with no verdict. During Check again it's the verdict that has been reached so far.
+25. When you flip or lay a card, the whole board and the line above it come into sight at once, and your hand too wherever it fits with them. If there isn't room for both, the board comes before the line. If there isn't room for the board, the part with your move is shown. The page doesn't scroll if all that fits is in sight already, or for the opponent's move or another tab's. After your flip, the line also says how that card came out, except while you hold a card or look closer.
 
 ## What's proved
 
@@ -102,6 +103,11 @@ The proofs are about the code in rules/. None of them says what the page draws, 
 - No link, however damaged, crashes the code that reads it. Placing the deal's three stones is left out of this, and is only tested.
 - The check before a link opens holds it back just when the saved duel would lose a move, finished or not. A link that it lets through leaves the puzzles as they were. That the page makes this check, asks you and does as you answer is only tested.
 
+**Scrolling after your move,** given where things are on the screen:
+
+- The distance that's worked out shows the whole board, clear of the buttons under it, whenever any distance would. The same goes for the board with the line above it, and for those with your hand.
+- With the board in sight, the distance is zero unless scrolling brings in the line, or the line and the hand together. Measuring the page, scrolling it, and what's shown when the board doesn't fit are only tested.
+
 ## What's checked as it runs
 
 - A game's moves are replayed against the rules whenever one is added or taken back, and when a save or a link is read. A saved game that fails starts afresh, but the other game and the solved puzzles are kept, which is only tested. It's this check that keeps a link from opening an illegal game. The proofs about the page's move, solved puzzles and links rely on it.
@@ -128,9 +134,9 @@ It's all in site/src, apart from the scripts in test/, which check two real tabs
 
 | Where | What it has |
 |-|-|
-| rules/ | The game, with no vars or views. Begin with truth.stet and theorems.stet. fair_play.stet has what holds over a whole game, advice.stet and review.stet judge turns, and link.stet writes and reads links |
+| rules/ | The game, with no vars or views. Begin with truth.stet and theorems.stet. fair_play.stet has what holds over a whole game, advice.stet and review.stet judge turns, link.stet writes and reads links, and framing.stet works out how far to scroll |
 | words/ | Cards, moves, reasons and advice, in English |
-| state/ | The saved game and the position that's shown, what the person is holding, hints and reviews, opening a link, and the shortcuts |
+| state/ | The saved game and the position that's shown, what the person is holding, hints and reviews, opening a link, scrolling to a move, and the shortcuts |
 | views/, app.stet | The page, with a style sheet beside each file of views |
 
 The page uses Stet's look, icons, dialogs, tabs and shortcuts. It leaves three parts that might have fitted.

@@ -1,5 +1,6 @@
 import widgets/tabs
 import ./state/keys
+import ./state/scrolling { PageRuler, Ruler }
 import ./state/selection
 import ./state/session
 import ./views/board_tools { BoardTools }
@@ -17,6 +18,8 @@ import ./views/puzzle_brief { PuzzleBrief }
 import ./views/seat_view { SeatView }
 import ./views/steps { Steps }
 import ./views/weak_spots { WeakSpots }
+
+with Ruler = PageRuler {}
 
 view Page() {
   <div class="dark page" on.keydown={keys.press(event)}>

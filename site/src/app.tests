@@ -2,11 +2,12 @@
 // is true", "above is false", "right is false" and "below is true".
 import test_tabs { BrowserTab, becomes_true, css, open_blank_tab, open_tab, wait }
 import ./helpers {
-  flip, hand_card, lay, open_duel, open_puzzle, play_a_round, save_key, scores, square,
+  NoLayout, flip, hand_card, lay, open_duel, open_puzzle, play_a_round, save_key, scores, square,
 }
 import ./rules/opponent { Level }
+import ./state/scrolling { Ruler }
 
-with test_tabs
+with test_tabs, Ruler = NoLayout {}
 
 test "a held card shows the verdict that it would get on each empty square" {
   tab = open_tab("/")
@@ -133,6 +134,16 @@ test "a flip does just what its preview said" {
   expect tab.texts(css(".square:has(.shout) .name")) == ["A4", "A5"]
   expect tab.texts(css(".square:has(.lock) .name")) == ["A4"]
   expect tab.texts(css(".flips")) == ["2 flips left", "1 flip left"]
+}
+
+test "the line above the board shows your flip, until it has something else to say" {
+  tab = open_with_a_chain()
+  news = css(".headline [aria-live]:not(.sr-only)")
+  expect tab.texts(news) == []
+  flip(tab, "A4")
+  expect tab.texts(news) == ["You flipped A4: false."]
+  tab.click(each(hand_card(1), "Peek at backs", "Back", "Undo"))
+  expect tab.texts(news) == []
 }
 
 test "a flip's preview goes when the pointer leaves its button" {
@@ -466,20 +477,6 @@ test "in a puzzle, the warning comes once there are no more cards than flips" {
   expect not tab.has_text(css(".headline"), "or lose it")
   lay(tab, 1, "A5")
   expect tab.has_text(css(".headline"), "or lose it")
-}
-
-test "on a phone the board and the hand are both in sight, and a card is laid by two taps" {
-  set_time_limit(120s)
-  tab = open_blank_tab()
-  tab.add_touch_screen()
-  tab.resize(375, 760)
-  tab.visit("/")
-  expect not tab.overflows_horizontally(css("html"))
-  hand = tab.bounding_box(css(".own"))
-  expect hand.y + hand.height <= 760.0
-  tab.tap(hand_card(1))
-  tab.tap(square("D3"))
-  expect scores(tab) == "1-0"
 }
 
 test "the page doesn't speak of green squares when there are none" {

@@ -1,12 +1,14 @@
 // Steps that the page's tests share.
 import json
 import test_tabs { BrowserTab, css, open_blank_tab, open_tab, wait }
+import ./rules/framing { Span }
 import ./rules/game { Move }
 import ./rules/link { link_to }
 import ./rules/opponent { Level }
 import ./rules/progress { Progress }
 import ./rules/record { Record }
 import ./rules/squares { square_named }
+import ./state/scrolling { Ruler }
 
 pub const save_key = "cards-that-call-liar"
 
@@ -20,6 +22,13 @@ pub const unreadable_parts: List<Text> = [
   `7`,
   `null`,
 ]
+
+// For tests that aren't about the layout, which run much faster in the simulated browser.
+pub data NoLayout {}
+
+pub NoLayout is Ruler {
+  fn span_of(self, _selector: Str) -> Span? { none }
+}
 
 // A square, or what matches `part` inside it.
 pub fn square(name: Str, part: Str = "") -> Text { css("#square-{square_named(name)} {part}") }

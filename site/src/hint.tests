@@ -1,10 +1,12 @@
 import test_tabs { css, open_tab, wait }
 import ./helpers {
-  advice, flip, hand_card, lay, lost_game, marked, open_game, open_puzzle, save_key, scores, square,
+  NoLayout, advice, flip, hand_card, lay, lost_game, marked, open_game, open_puzzle, save_key,
+  scores, square,
 }
 import ./rules/record { Record }
+import ./state/scrolling { Ruler }
 
-with test_tabs
+with test_tabs, Ruler = NoLayout {}
 
 const card = "The card on my right is true"
 

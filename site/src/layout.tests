@@ -3,7 +3,7 @@ import json
 import test_tabs { BrowserTab, css, open_blank_tab, open_tab, wait }
 import ./helpers {
   address_of, flip, hand_card, lay, lost_game, move_numbered, open_duel, open_game, open_puzzle,
-  open_save, save_key, square,
+  open_save, save_key, scores, square,
 }
 import ./rules/progress { Progress }
 import ./rules/puzzles { puzzles }
@@ -286,6 +286,20 @@ test "at a mark, the board comes first, then the advice, and then Play from here
   }
 }
 
+test "on a phone the board and the hand are both in sight, and a card is laid by two taps" {
+  set_time_limit(120s)
+  tab = open_blank_tab()
+  tab.add_touch_screen()
+  tab.resize(375, 760)
+  tab.visit("/")
+  expect not tab.overflows_horizontally(css("html"))
+  hand = tab.bounding_box(css(".own"))
+  expect hand.y + hand.height <= 760.0
+  tab.tap(hand_card(1))
+  tab.tap(square("D3"))
+  expect scores(tab) == "1-0"
+}
+
 fn on_a_phone(save: Progress, width: Int, height: Int) -> BrowserTab {
   tab = open_blank_tab()
   tab.add_touch_screen()
@@ -332,7 +346,7 @@ test "on a phone, a puzzle's result and Next puzzle are in sight with the board"
 fn expect_to_see_the_move(tab: BrowserTab, name: Str, before: F64, height: Int) {
   (line, board) = (tab.bounding_box(css(".middle")), tab.bounding_box(css(".board")))
   steps = tab.bounding_box(css(".steps"))
-  hand = tab.bounding_boxes(css(".own")).first() else board
+  hand = if tab.is_visible(css(".own")) { tab.bounding_box(css(".own")) } else { board }
 
   // The steps stick to the foot of the window, so the board needs room for them too.
   foot = board.y + board.height + steps.height
@@ -344,7 +358,11 @@ fn expect_to_see_the_move(tab: BrowserTab, name: Str, before: F64, height: Int) 
 
   if choices.first_where(((top, bottom)) => bottom - top <= F64(height)) is some((top, bottom)) {
     expect top >= -1.0 and bottom <= F64(height) + 1.0
-    moved = line.y - before
+
+    // A page that has lost its hands may be too short to stay where it was.
+    whole = tab.bounding_box(css("html"))
+    room_below = whole.y + whole.height - F64(height)
+    moved = line.y - max(before, line.y - room_below)
     if top - moved >= 0.0 and bottom - moved <= F64(height) { expect moved.abs() < 1.0 }
   } else {
     expect board.y <= 1.0 and foot >= F64(height) - 1.0
@@ -369,6 +387,7 @@ test "however the page is scrolled, a move shows all that fits, and scrolls only
   )
   tab = open_game(Record { setup: :duel(5, :blue, none), moves: lost_game.moves[..count] })
   tab.resize(width, height)
+  tab.set_frame_rate(4)
   for y in [-350.0, -20.0, 10.0, 50.0, 300.0] {
     tab.click(first)
     tab.focus(last)

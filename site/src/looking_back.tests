@@ -3,14 +3,15 @@ import json
 import random
 import test_tabs { BrowserTab, css, open_tab, wait }
 import ./helpers {
-  flip, hand_card, headline, lay, lost_game, move_numbered, open_duel, open_game, open_puzzle,
-  save_key, scores, shouters, square,
+  NoLayout, flip, hand_card, headline, lay, lost_game, move_numbered, open_duel, open_game,
+  open_puzzle, save_key, scores, shouters, square,
 }
 import ./rules/progress { Progress }
 import ./rules/record { Record }
 import ./rules/squares { square_name }
+import ./state/scrolling { Ruler }
 
-with test_tabs
+with test_tabs, Ruler = NoLayout {}
 
 test "the lost game is what a first visit gives, and its moves are numbered" {
   tab = open_tab("/")

@@ -1,10 +1,11 @@
 // The notice that part of a save couldn't be read.
 import test_tabs { BrowserTab, css, open_tab, wait }
 import ./helpers {
-  flip, hand_card, lay, notices, open_save, save_key, scores, square, unreadable_parts,
+  NoLayout, flip, hand_card, lay, notices, open_save, save_key, scores, square, unreadable_parts,
 }
+import ./state/scrolling { Ruler }
 
-with test_tabs
+with test_tabs, Ruler = NoLayout {}
 
 // The duel's one move is onto a stone.
 const bad_duel =

@@ -2,13 +2,14 @@
 import json
 import test_tabs { BrowserTab, becomes_true, css, open_tab, wait }
 import ./helpers {
-  address_of, advice, flip, hand_card, headline, lay, lost_game, marks, move_numbered, notices,
-  open_game, open_save, save_key, saved, scores, shouters, square,
+  NoLayout, address_of, advice, flip, hand_card, headline, lay, lost_game, marks, move_numbered,
+  notices, open_game, open_save, save_key, saved, scores, shouters, square,
 }
 import ./rules/progress { Mode, Progress }
 import ./rules/record { Record }
+import ./state/scrolling { Ruler }
 
-with test_tabs
+with test_tabs, Ruler = NoLayout {}
 
 const link_notice = "That link couldn't be read. It may have been cut short."
 

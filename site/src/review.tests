@@ -2,13 +2,14 @@
 import json
 import test_tabs { BrowserTab, becomes_true, css, open_tab, wait }
 import ./helpers {
-  advice, flip, headline, lay, lost_game, marked, marks, move_numbered, moves_named, open_game,
-  open_puzzle, play_a_round, play_from_here, save_key, scores, square,
+  NoLayout, advice, flip, headline, lay, lost_game, marked, marks, move_numbered, moves_named,
+  open_game, open_puzzle, play_a_round, play_from_here, save_key, scores, square,
 }
 import ./rules/progress { Progress }
 import ./rules/record { Record }
+import ./state/scrolling { Ruler }
 
-with test_tabs
+with test_tabs, Ruler = NoLayout {}
 
 const blues_marks: List<Text> = [
   "22. cost 2", "20. cost 2", "18. cost 1", "15. cost 1", "13. cost 1", "11. cost 1", "9. cost 1",

@@ -9,6 +9,7 @@ import ../rules/progress { Mode, Progress, read_save }
 import ../rules/puzzles { PuzzleIndex }
 import ../rules/record { Record, Setup }
 import ./coach
+import ./scrolling
 import ./selection
 import ./sharing
 
@@ -87,6 +88,7 @@ pub fn play(move: Move) {
   selection.clear()
   sharing.close_notice()
   go_to(@record.after(move), closes_notice: true)
+  scrolling.show_the_move(move.square())
 }
 
 pub fn undo() {

@@ -2,14 +2,15 @@ import json
 import random { Rng }
 import test_tabs { css, open_blank_tab, open_tab, wait }
 import ../helpers {
-  hand_card, lay, open_duel, open_save, play_a_round, save_key, saved, scores, square,
+  NoLayout, hand_card, lay, open_duel, open_save, play_a_round, save_key, saved, scores, square,
   unreadable_parts,
 }
 import ../rules/opponent { choose }
 import ../rules/progress { Part }
 import ../rules/puzzles { puzzles }
+import ./scrolling { Ruler }
 
-with test_tabs
+with test_tabs, Ruler = NoLayout {}
 
 // Whether `level` would have made each of Gold's moves.
 fn plays_like(duel: Record, level: Level) -> Bool {

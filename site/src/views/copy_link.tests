@@ -1,13 +1,14 @@
 import json
 import test_tabs { BrowserTab, css, open_tab, wait }
 import ../helpers {
-  address_of, flip, hand_card, headline, lay, lost_game, marks, move_numbered, open_game,
+  NoLayout, address_of, flip, hand_card, headline, lay, lost_game, marks, move_numbered, open_game,
   open_puzzle, open_save, play_a_round, play_from_here, save_key, saved, scores, square,
 }
 import ../rules/progress { Progress }
 import ../rules/puzzles { puzzles }
+import ../state/scrolling { Ruler }
 
-with test_tabs
+with test_tabs, Ruler = NoLayout {}
 
 // What's on the clipboard, without the site's name.
 fn copied_address(tab: BrowserTab) -> Text {

@@ -12,13 +12,20 @@ pub view Headline() {
   game = session.game
   player = if game.is_over() { game.leader() } else { game.player }
 
+  // The last move is always read out. After a person's own flip there's room to show it too.
+  shows_the_flip = game.has_flipped
+    and session.is_persons_turn
+    and not session.is_looking_back
+    and selection.attention is :idle
+
   <div
     id="headline"
     class="headline {player?.name else "drawn"}"
     class.past={session.is_looking_back}
     class.over={game.is_over()}
+    class.two-lines={shows_the_flip}
   >
-    <p class="sr-only" aria-live="polite">
+    <p class.sr-only={not shows_the_flip} aria-live="polite">
       if session.events.last() is some(event) {
         "{player_name(session.setup, event.player)} {move_sentence(event)}"
       }

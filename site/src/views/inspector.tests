@@ -1,10 +1,11 @@
 import test_tabs { css }
-import ../helpers { flip, open_puzzle, scores, square }
+import ../helpers { NoLayout, flip, open_puzzle, scores, square }
 import ../rules/puzzles { puzzles }
 import ../rules/reasons { chain }
 import ../rules/squares { all_squares }
+import ../state/scrolling { Ruler }
 
-with test_tabs
+with test_tabs, Ruler = NoLayout {}
 
 test "a long chain is shown whole, down both of its branches to their stones" {
   tab = open_puzzle(7)

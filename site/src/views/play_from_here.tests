@@ -1,12 +1,13 @@
 import json
 import test_tabs { BrowserTab, becomes_true, css, open_tab, wait }
 import ../helpers {
-  flip, headline, lay, lost_game, move_numbered, open_game, open_puzzle, play_from_here, save_key,
-  scores, shouters,
+  NoLayout, flip, headline, lay, lost_game, move_numbered, open_game, open_puzzle, play_from_here,
+  save_key, scores, shouters,
 }
 import ../rules/progress { Progress }
+import ../state/scrolling { Ruler }
 
-with test_tabs
+with test_tabs, Ruler = NoLayout {}
 
 fn question(tab: BrowserTab) -> List<Text> { tab.texts(css("dialog p")) }
 fn move_count(tab: BrowserTab) -> Int { tab.count(css(".history li")) }

@@ -2,13 +2,14 @@
 // test/shouts.py checks how a cascade looks.
 import test_tabs { BrowserTab, becomes_true, css, open_tab, wait }
 import ../helpers {
-  flip, hand_card, lay, lost_game, move_numbered, open_duel, open_game, open_puzzle, shouters,
-  square,
+  NoLayout, flip, hand_card, lay, lost_game, move_numbered, open_duel, open_game, open_puzzle,
+  shouters, square,
 }
 import ../rules/opponent { Level }
 import ../rules/record { Record }
+import ../state/scrolling { Ruler }
 
-with test_tabs
+with test_tabs, Ruler = NoLayout {}
 
 // In puzzle 5, flipping B3 turns these from true to false, and E3 from false to true.
 const liars: List<Text> = ["B3", "C3", "D3", "B4", "D4", "B5"]

@@ -5,7 +5,7 @@ pub view Steps() {
   is_at_start = session.shown.moves.is_empty()
   is_at_end = not session.is_looking_back
 
-  <div class="steps" role="group" aria-label="Look back">
+  <div id="steps" class="steps" role="group" aria-label="Look back">
     <Step label="Start" is_off={is_at_start} on.press={session.look_at(0)}/>
     <Step label="Back" is_off={is_at_start} on.press={session.step_back()}/>
     <Step label="Forward" is_off={is_at_end} on.press={session.step_forward()}/>

@@ -1,9 +1,10 @@
 // The first deal has true stones on D2 and D4, and a false one on B4.
 import test_tabs { BrowserTab, css }
-import ../helpers { flip, lay, open_duel }
+import ../helpers { NoLayout, flip, lay, open_duel }
 import ../rules/opponent { Level }
+import ../state/scrolling { Ruler }
 
-with test_tabs
+with test_tabs, Ruler = NoLayout {}
 
 fn weak_spots(tab: BrowserTab) -> List<Text> { tab.texts(css(".threat span, .weak-spots p")) }
 
