@@ -2,7 +2,8 @@
 // is true", "above is false", "right is false" and "below is true".
 import test_tabs { BrowserTab, becomes_true, css, open_blank_tab, open_tab, wait }
 import ./helpers {
-  NoLayout, flip, hand_card, lay, open_duel, open_puzzle, play_a_round, save_key, scores, square,
+  NoLayout, flip, friends_link, shouters, hand_card, lay, open_duel, open_puzzle, play_a_round,
+  save_key, scores, square,
 }
 import ./rules/opponent { Level }
 import ./state/scrolling { Ruler }
@@ -46,6 +47,18 @@ test "a second card isn't laid out of turn" {
   lay(tab, 1, "D3")
   lay(tab, 2, "B5")
   expect tab.count(css(".laid")) == 1
+}
+
+test "a card that's picked up on the opponent's turn is still held, and forecast, after its answer" {
+  tab = open_tab("/")
+  lay(tab, 1, "D3")
+  held = css(".slot[aria-pressed=true] .sentence")
+  tab.click(css(".own .sentence", text: "The card above is false"))
+  expect tab.texts(held) == ["The card above is false"] and tab.count(css("[data-forecast]")) == 0
+  wait(5s)
+  expect tab.texts(css(".history li"))[0] == "2. The Skeptic laid D1: true."
+  expect tab.texts(held) == ["The card above is false"]
+  expect tab.texts(css(".square:has([data-forecast=true]) .name")) == ["B5"]
 }
 
 test "the game outlasts a reload" {
@@ -144,6 +157,16 @@ test "the line above the board shows your flip, until it has something else to s
   expect tab.texts(news) == ["You flipped A4: false."]
   tab.click(each(hand_card(1), "Peek at backs", "Back", "Undo"))
   expect tab.texts(news) == []
+}
+
+test "the line above the board still shows a friend's flip after a reload, and nobody shouts" {
+  tab = open_tab(friends_link)
+  flip(tab, "B3")
+  lines = css(".headline p:not(.sr-only)")
+  expected: List<Text> = ["Gold flipped B3: false.", "Gold's turn. Pick a card from your hand."]
+  expect tab.texts(lines) == expected and shouters(tab) == ["A3", "B3", "C3"]
+  tab.reload()
+  expect tab.texts(lines) == expected and shouters(tab) == []
 }
 
 test "a flip's preview goes when the pointer leaves its button" {

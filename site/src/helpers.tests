@@ -72,6 +72,9 @@ pub const lost_game = Record {
   ),
 }
 
+// The lost game's first 15 moves, played between two friends.
+pub const friends_link = "/#duel-000000050000261c243c2a3b19601a3725401d411f3dba0ce4z"
+
 // "2A3" lays the second card in the hand on A3, and "B3" flips B3.
 pub fn moves_named(names: Str) -> List<Move> {
   names.split(' ').list().map(name => {

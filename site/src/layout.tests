@@ -309,6 +309,18 @@ fn on_a_phone(save: Progress, width: Int, height: Int) -> BrowserTab {
   tab
 }
 
+test "a hint brings the board into sight, and the advice too if they both fit" {
+  set_time_limit(120s)
+  (height, do_both_fit) = each((667, true), (520, false))
+  tab = on_a_phone(Progress { duel: lost_game.up_to(19) }, 375, height)
+  scroll_page(tab, css(".board"), top_of(tab, css(".board")) - 500.0)
+  expect not is_in_sight(tab, css(".board"), height)
+  tab.tap("Hint")
+  wait(1s)
+  expect is_in_sight(tab, css(".board"), height)
+  expect is_in_sight(tab, css(".advice"), height) == do_both_fit
+}
+
 // Taps a card, scrolls just far enough to reach its Flip button, and presses that.
 fn reach_down_and_flip(tab: BrowserTab, name: Str, height: Int) {
   tab.tap(square(name))

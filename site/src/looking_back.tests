@@ -144,6 +144,14 @@ test "Peek at backs and Check again speak of the position that's shown" {
   expect tab.texts(css(".stamp")) == verdicts and verdicts.size == 15
 }
 
+test "stepping forward ends a peek" {
+  tab = open_game(lost_game)
+  for target in [move_numbered(15), "Peek at backs"] { tab.click(target) }
+  expect headline(tab) == "Move 15 of 24. These are the backs of the cards."
+  tab.click("Forward")
+  expect headline(tab) == "Move 16 of 24. The Skeptic flipped B3: false."
+}
+
 test "the opponent's answer leaves the view alone, whichever tab makes it, and isn't shouted" {
   first = open_game(lost_game.up_to(15))
   wait(0.5s)

@@ -31,6 +31,19 @@ test "if nothing in a save can be read, all three parts are named" {
   expect notices(tab) == [whole_notice]
 }
 
+test "a part that was lost before is named with one that's lost now" {
+  tab = open_save(`{"duel":7,"lost":["solved"]}`)
+  expect notices(tab)
+    == ["Your saved duel and list of solved puzzles couldn't be read, so they have started afresh."]
+}
+
+test "damage to the list of lost parts gives no notice, and loses nothing" {
+  tab = open_save(`{"lost":7,"solved":[2]}`)
+  expect notices(tab) == []
+  tab.click("Puzzles")
+  expect tab.texts(css(".solved")) == ["3"]
+}
+
 test "a first visit gets no notice, even if nothing can be saved" {
   tab = open_tab("/")
   tab.set_storage_full(each(false, true))

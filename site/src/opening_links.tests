@@ -2,8 +2,9 @@
 import json
 import test_tabs { BrowserTab, becomes_true, css, open_tab, wait }
 import ./helpers {
-  NoLayout, address_of, advice, flip, hand_card, headline, lay, lost_game, marks, move_numbered,
-  notices, open_game, open_save, save_key, saved, scores, shouters, square,
+  NoLayout, address_of, advice, flip, friends_link, hand_card, headline, lay, lost_game, marks,
+  move_numbered, notices, open_game, open_save, play_from_here, save_key, saved, scores, shouters,
+  square,
 }
 import ./rules/progress { Mode, Progress }
 import ./rules/record { Record }
@@ -12,6 +13,7 @@ import ./state/scrolling { Ruler }
 with test_tabs, Ruler = NoLayout {}
 
 const link_notice = "That link couldn't be read. It may have been cut short."
+const puzzle_notice = "Your saved puzzle couldn't be read, so it has started afresh."
 
 fn open_link(duel: Record) -> BrowserTab { open_tab(address_of(duel), browser: "friend") }
 
@@ -143,11 +145,20 @@ test "the link's notice outlasts looking about, and goes with a move, a good lin
 
 test "a damaged save's notice stands beside a link's, and outlasts a good link" {
   tab = open_save(`{"puzzle":7}`)
-  puzzle_notice = "Your saved puzzle couldn't be read, so it has started afresh."
   tab.visit("/#duel-00")
   expect notices(tab) == [link_notice, puzzle_notice]
   tab.visit(address_of(lost_game))
   expect notices(tab) == [puzzle_notice] and scores(tab) == "4-8"
+}
+
+test "closing a link's notice or a save's leaves the other" {
+  (button, left) =
+    each(("Close the notice about the link", puzzle_notice), ("Close the notice", link_notice))
+  tab = open_save(`{"puzzle":7}`)
+  tab.visit("/#duel-00")
+  expect notices(tab) == [link_notice, puzzle_notice]
+  tab.click(button)
+  expect notices(tab) == [left]
 }
 
 test "a link opens in a browser that can't save it" {
@@ -222,7 +233,6 @@ test "checking a link to an earlier move doesn't cost a finished duel its end, o
 }
 
 test "a finished duel's own link opens at once, and another duel's asks" {
-  friends_link = "/#duel-000000050000261c243c2a3b19601a3725401d411f3dba0ce4z"
   tab = open_game(each(lost_game, lost_game.up_to(19)))
   tab.visit(address_of(lost_game))
   expect tab.count(css("dialog")) == 0 and move_count(tab) == 24
@@ -230,6 +240,28 @@ test "a finished duel's own link opens at once, and another duel's asks" {
   expect tab.is_visible(finished_question)
   tab.click("Cancel")
   expect move_count(tab) == 24 and saved(tab).duel == lost_game
+}
+
+test "canceling a link keeps a past position and its reasons, which Play from here then closes" {
+  tab = open_game(lost_game)
+  for target in [move_numbered(15), square("B3")] { tab.click(target) }
+  tab.visit(friends_link)
+  tab.click("Cancel")
+  expect headline(tab) == "Move 15 of 24. You laid B2: true."
+  expect tab.texts(css(".inspector h2")) == ["Why B3 is true"]
+  play_from_here(tab)
+  expect tab.count(css(".inspector")) == 0 and headline(tab).starts_with("The Skeptic's turn.")
+  expect saved(tab).duel == lost_game.up_to(15)
+}
+
+test "canceling a link keeps a hint and a held card" {
+  tab = open_game(lost_game.up_to(19))
+  for target in ["Hint", hand_card(1)] { tab.click(target) }
+  tab.visit(friends_link)
+  tab.click("Cancel")
+  expect tab.attribute(hand_card(1), "aria-pressed") == "true"
+  expect advice(tab)
+    == ["The advice is to flip E3 and lay “The card on my right is true” on A5, which is worth −3."]
 }
 
 test "a link asks in a tab that has missed another's moves" {
