@@ -1,8 +1,10 @@
 import widgets/tabs
 import ./state/keys
+import ./state/saved
 import ./state/scrolling { PageRuler, Ruler }
 import ./state/selection
 import ./state/session
+import ./state/shown
 import ./views/board_tools { BoardTools }
 import ./views/board_view { BoardView }
 import ./views/coach_view { CoachView }
@@ -19,7 +21,7 @@ import ./views/seat_view { SeatView }
 import ./views/steps { Steps }
 import ./views/weak_spots { WeakSpots }
 
-with Ruler = PageRuler {}
+with Ruler = PageRuler {}, saved.Follower = session.Session {}
 
 view Page() {
   <div class="dark page" on.keydown={keys.press(event)}>
@@ -42,17 +44,17 @@ view Page() {
 }
 
 view Notes() {
-  <div class="notes" class.past={session.is_looking_back}>
-    if session.setup is :duel(_, _, _) { <CoachView/> }
+  <div class="notes" class.past={shown.is_looking_back}>
+    if shown.setup is :duel(_, _, _) { <CoachView/> }
     if selection.inspected is some(square) {
       <Inspector square={square}/>
       <FlipOffer square={square}/>
-    } else if session.mode == :duel and session.record.moves.is_empty() {
+    } else if saved.mode == :duel and saved.record.moves.is_empty() {
       <Welcome/>
     } else {
-      if session.setup is :puzzle(index) { <PuzzleBrief index={index}/> }
+      if shown.setup is :puzzle(index) { <PuzzleBrief index={index}/> }
       <BoardTools/>
-      if session.mode == :duel { <WeakSpots/> }
+      if saved.mode == :duel { <WeakSpots/> }
       <History/>
     }
   </div>

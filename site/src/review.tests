@@ -2,8 +2,8 @@
 import json
 import test_tabs { BrowserTab, becomes_true, css, open_tab, wait }
 import ./helpers {
-  NoLayout, advice, flip, headline, lay, lost_game, marked, marks, move_numbered, moves_named,
-  open_game, open_puzzle, play_a_round, play_from_here, save_key, scores, square,
+  NoLayout, address_of, advice, flip, headline, lay, lost_game, marked, marks, move_numbered,
+  moves_named, open_game, open_puzzle, play_a_round, play_from_here, save_key, scores, square,
 }
 import ./rules/progress { Progress }
 import ./rules/record { Record }
@@ -165,6 +165,16 @@ test "any change to the moves ends a review, even if they then come back" {
 
   wait(20s)
   expect scores(tab) == "4-8" and marks(tab) == [] and tab.is_visible("Review the game")
+}
+
+test "a change that a tab had missed ends its review, even if a link then brings the moves back" {
+  set_time_limit(120s)
+  tab = open_game(lost_game)
+  review(tab)
+  expect marks(tab) == blues_marks
+  tab.store(:local, save_key, json.encode(Progress { duel: lost_game.up_to(19) }), is_heard: false)
+  tab.visit(address_of(lost_game))
+  expect scores(tab) == "4-8" and marks(tab) == []
 }
 
 test "no run of clicks and keys breaks the page, after a review" {

@@ -3,13 +3,15 @@ import worker
 import ../rules/advice { Turn }
 import ../rules/record { Record }
 import ../rules/review { Finding, costliest, marks_among, review_turn, turns_to_review }
+import ./saved
 import ./session
+import ./shown
 
 // Long enough for the page to be drawn, and to hear a click.
 const breather = 50ms
 
 pub var hint: Turn? = none
-pub live can_hint = session.is_persons_turn and not session.is_looking_back
+pub live can_hint = shown.is_persons_turn and not shown.is_looking_back
 
 pub type Stage = not_asked | working(done: Size, total: Size) | finished(marks: List<Finding>)
 
@@ -17,10 +19,10 @@ pub type Stage = not_asked | working(done: Size, total: Size) | finished(marks: 
 pub var stage = Stage.not_asked
 var reviewed: Record? = none
 
-pub live marks = if @stage is :finished(found) and @reviewed == session.record { found } else { [] }
+pub live marks = if @stage is :finished(found) and @reviewed == saved.record { found } else { [] }
 
 // The marked turn that was played from the position on the table.
-pub live lesson = @marks.first_where(mark => mark.start == session.shown.moves.size)
+pub live lesson = @marks.first_where(mark => mark.start == shown.record.moves.size)
 
 // The turn that's marked on the table.
 pub live advised: Turn? = if @lesson is some(mark) { mark.advised } else { @hint }
@@ -28,7 +30,7 @@ pub live advised: Turn? = if @lesson is some(mark) { mark.advised } else { @hint
 pub fn give_hint() {
   claim never uses Storage
 
-  if @can_hint and @hint is none { @hint = session.record.advice() }
+  if @can_hint and @hint is none { @hint = saved.record.advice() }
 }
 
 pub fn drop_hint() { @hint = none }
@@ -38,7 +40,7 @@ pub action review_the_game() {
 
   claim never uses Storage
 
-  duel = session.record
+  duel = saved.record
   turns = turns_to_review(duel)
   @reviewed = duel
   var findings = List<Finding>()
@@ -48,9 +50,7 @@ pub action review_the_game() {
   }
 
   @stage = :finished(marks_among(findings))
-  if costliest(@marks) is some(worst) and not session.is_looking_back {
-    session.look_at(worst.start)
-  }
+  if costliest(@marks) is some(worst) and not shown.is_looking_back { session.look_at(worst.start) }
 }
 
 fn think_over(duel: Record, number: Size) -> Finding {

@@ -2,6 +2,7 @@
 import widgets/shortcuts
 import ./selection
 import ./session
+import ./shown
 
 pub type Shortcut = pick_up(slot: Size) | put_down | undo | start | back | forward | present
 
@@ -14,7 +15,7 @@ pub const commands: List<shortcuts.Command<Shortcut>> = [
   shortcuts.Command { id: :present, label: "Return to the present", keys: "r" },
 ]
 
-live hand_commands = List.filled_by(session.game.seat(session.person).hand.size, slot => {
+live hand_commands = List.filled_by(shown.game.seat(shown.person).hand.size, slot => {
   shortcuts.Command {
     id: Shortcut.pick_up(slot),
     label: "Pick up card {slot + 1}",

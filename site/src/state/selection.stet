@@ -5,7 +5,9 @@ import ../rules/reasons { chain }
 import ../rules/recheck { Recheck }
 import ../rules/squares { Square }
 import ../rules/statements { Verdict }
+import ./cascade
 import ./session
+import ./shown
 
 const recheck_step = 320ms
 
@@ -16,19 +18,19 @@ pub var attention = Attention.idle
 pub live held_slot: Size? = if @attention is :holding(slot) { slot } else { none }
 pub live inspected: Square? = if @attention is :inspecting(square) { square } else { none }
 pub live is_peeking = @attention is :peeking
-pub live links = if @inspected is some(square) { chain(session.game.board, square) } else { [] }
+pub live links = if @inspected is some(square) { chain(shown.game.board, square) } else { [] }
 
 // The move that the pointer or the keyboard is resting on.
 var considered: Move? = none
 
-pub live preview: Move? = if @considered is some(move) and session.can_play(move) {
+pub live preview: Move? = if @considered is some(move) and shown.can_play(move) {
   move
 } else {
   none
 }
 
 pub live foreseen = if @preview is some(move) {
-  changes(session.game.board, session.game.board_after(move), move.square())
+  changes(shown.game.board, shown.game.board_after(move), move.square())
 } else {
   []
 }
@@ -38,16 +40,16 @@ pub fn consider(move: Move?) { @considered = move }
 // The move that would lay the held card on a square, if that's allowed now.
 pub fn lay_on(square: Square) -> Move? {
   move = Move.lay(try @held_slot, square)
-  if session.can_play(move) { move } else { none }
+  if shown.can_play(move) { move } else { none }
 }
 
 // The verdict that the held card would get on a square.
 pub fn forecast(square: Square) -> Verdict? {
-  session.game.board_after(try lay_on(square)).verdict(square)
+  shown.game.board_after(try lay_on(square)).verdict(square)
 }
 
 pub fn press(square: Square) {
-  if not session.game.board.is_empty_at(square) {
+  if not shown.game.board.is_empty_at(square) {
     inspect(square)
   } else if lay_on(square) is some(move) {
     session.play(move)
@@ -57,7 +59,7 @@ pub fn press(square: Square) {
 }
 
 pub fn pick_up(slot: Size) {
-  if not session.is_looking_back { toggle(:holding(slot)) }
+  if not shown.is_looking_back { toggle(:holding(slot)) }
 }
 
 pub fn inspect(square: Square) { toggle(:inspecting(square)) }
@@ -71,7 +73,7 @@ fn toggle(wanted: Attention) {
 
 fn attend_to(next: Attention) {
   // These draw the verdicts afresh, and a cascade would hold them back all over again.
-  if @is_peeking or next is :rechecking(_) { session.end_cascade() }
+  if @is_peeking or next is :rechecking(_) { cascade.end() }
   @attention = next
   @considered = none
 }
@@ -80,7 +82,7 @@ fn attend_to(next: Attention) {
 pub action check_again() {
   restart if running
 
-  attend_to(:rechecking(Recheck(session.game.board, Random.below(1 << 32))))
+  attend_to(:rechecking(Recheck(shown.game.board, Random.below(1 << 32))))
   loop {
     await sleep(recheck_step)
     :rechecking(recheck) = @attention else return

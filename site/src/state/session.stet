@@ -1,107 +1,72 @@
-// The game that's being played, and the position from it that's on the table. The game is saved
-// after every move, and is the same in every tab, but each tab looks back by itself.
-import storage
+// What's done to the game, and what ends when the table changes.
 import ../rules/cards { Player }
-import ../rules/cascades { Change }
 import ../rules/game { Move }
 import ../rules/opponent { Level }
-import ../rules/progress { Mode, Progress, read_save }
+import ../rules/progress { Mode }
 import ../rules/puzzles { PuzzleIndex }
 import ../rules/record { Record, Setup }
+import ./cascade
 import ./coach
+import ./saved
 import ./scrolling
 import ./selection
 import ./sharing
+import ./shown
 
 // The page takes its time, so that each move can be followed, and a cascade can finish.
 const pause = 750ms
-pub const cascade_step = 260ms
-
-// This is how long the animation in square_view.css lasts.
-const shout_time = 1.8s
 
 // Long enough to hear of all that other tabs have saved.
 const time_to_catch_up = 250ms
 
-live save = storage.slot(
-  "cards-that-call-liar",
-  Progress {},
-  from_text: read_save,
-  on.outside_change: { hear_of_another_tab() },
-)
+live last_cascade = saved.events.last()?.changes else []
+live is_pages_turn = not saved.game.is_over() and not shown.setup.is_person(saved.game.player)
+pub live can_undo = not shown.is_looking_back and saved.record.taken_back() is not none
 
-pub live mode = @save.value.mode
-pub live solved = @save.value.solved
-pub live lost = @save.value.lost
-pub live record = @save.value.current()
-pub live setup = @record.setup
-pub live present = @record.game()
-pub live events = @record.events()
-live last_cascade = @events.last()?.changes else []
-pub live is_duel_under_way = @save.value.duel.is_under_way()
-live is_pages_turn = not @present.is_over() and not @setup.is_person(@present.player)
-
-// The earlier position that the person is looking back at. The game has always passed it.
-var revisited: Record? = none
-pub live is_looking_back = @revisited is not none
-pub live can_undo = not @is_looking_back and @record.taken_back() is not none
-
-// What's on the table, whether that's the present or the past.
-pub live shown = @revisited else @record
-pub live game = @shown.game()
-pub live is_persons_turn = not @game.is_over() and @setup.is_person(@game.player)
-
-// The player that the page is speaking to. They can pick up their next card while it thinks.
-pub live person = if @is_persons_turn { @game.player } else { Player.blue }
-
-// The cascade that's playing on the board, and the game that it was worked out for.
-pub var cascade: List<Change> = []
-var followed = @record
+// The game that the cascade was worked out for.
+var followed = saved.record
 
 // Shows the table as it stood after that many moves.
 pub fn look_at(count: Size) {
   claim never uses Storage
 
-  if count > @record.moves.size or count == @shown.moves.size { return }
+  if count > saved.record.moves.size or count == shown.record.moves.size { return }
   selection.clear()
   coach.drop_hint()
-  end_cascade()
-  @revisited = if count < @record.moves.size { @record.up_to(count) } else { none }
+  cascade.end()
+  shown.revisit(count)
 }
 
 pub fn step_back() {
-  if not @shown.moves.is_empty() { look_at(@shown.moves.size - 1) }
+  if not shown.record.moves.is_empty() { look_at(shown.record.moves.size - 1) }
 }
 
 pub fn step_forward() {
-  if @is_looking_back { look_at(@shown.moves.size + 1) }
+  if shown.is_looking_back { look_at(shown.record.moves.size + 1) }
 }
 
-pub fn return_to_the_game() { look_at(@record.moves.size) }
-
-pub fn can_play(move: Move) -> Bool {
-  not @is_looking_back and @is_persons_turn and @game.allows(move)
-}
+pub fn return_to_the_game() { look_at(saved.record.moves.size) }
 
 pub fn play(move: Move) {
-  if not can_play(move) { return }
+  if not shown.can_play(move) { return }
   selection.clear()
   sharing.close_notice()
-  go_to(@record.after(move), closes_notice: true)
+  saved.add_persons_move(move)
+  follow_the_game()
   scrolling.show_the_move(move.square())
 }
 
 pub fn undo() {
-  if @is_looking_back { return }
-  earlier = @record.taken_back() else return
+  if shown.is_looking_back { return }
+  earlier = saved.record.taken_back() else return
   selection.clear()
   go_to(earlier)
 }
 
 pub fn play_from_here() {
-  earlier = @revisited else return
+  if not shown.is_looking_back { return }
   selection.clear()
-  go_to(earlier)
+  go_to(shown.record)
 }
 
 pub fn start_duel(opener: Player, rival: Level?) {
@@ -112,90 +77,79 @@ pub fn start_puzzle(index: PuzzleIndex) { start(:puzzle(index)) }
 
 fn start(fresh: Setup) {
   selection.clear()
-  change_save(it => it.open(Record { setup: fresh }))
+  saved.open(Record { setup: fresh })
+  follow_the_game()
 }
 
 // Makes a link's duel the present. Returns false if the person has to be asked first.
 pub fn open_link(duel: Record) -> Bool {
-  is_open = @save.change(it => it.open_unless_costly(duel))
+  is_open = saved.open_link(duel)
   if is_open { show_afresh() } else { follow_the_game() }
   is_open
 }
 
 pub fn open_link_anyway(duel: Record) {
-  @save.change(it => it.open(duel))
+  saved.open(duel)
   show_afresh()
 }
 
 fn show_afresh() {
   selection.clear()
   coach.drop_hint()
-  @revisited = none
+  shown.stop_looking_back()
   follow_the_game()
 
   // A link may be the last game with one more move, but nobody has just made that move.
-  end_cascade()
+  cascade.end()
 }
 
 pub fn switch_to(chosen: Mode) {
   selection.clear()
-  change_save(it => it.mode = chosen)
-}
-
-pub fn close_notice() { change_save(it => it.lost.clear()) }
-
-// This does nothing if another tab has changed the game first.
-fn go_to(next: Record, closes_notice: Bool = false) {
-  seen = @record
-  change_save(it => {
-    if it.current() != seen { return }
-    it.open(next)
-    if closes_notice { it.lost.clear() }
-  })
-}
-
-fn change_save(make_change: pure fn(edit Progress)) {
-  @save.change(make_change)
+  saved.switch_to(chosen)
   follow_the_game()
 }
 
-fn hear_of_another_tab() {
-  // A past position that the game still has is left just as it's being looked at.
-  if not @record.has_passed(@shown) { selection.clear() }
+pub fn close_notice() {
+  saved.close_notice()
   follow_the_game()
+}
+
+fn go_to(next: Record) {
+  saved.go_to(next)
+  follow_the_game()
+}
+
+pub data Session {}
+
+pub Session is saved.Follower {
+  fn hear_of_another_tab(self) {
+    // A past position that the game still has is left just as it's being looked at.
+    if not saved.record.has_passed(shown.record) { selection.clear() }
+    follow_the_game()
+  }
 }
 
 fn follow_the_game() {
-  coach.follow_the_duel(@save.value.duel)
-  if @record == @followed { return }
+  coach.follow_the_duel(saved.duel)
+  if saved.record == @followed { return }
   coach.drop_hint()
-  if not @record.has_passed(@shown) { @revisited = none }
+  if not saved.record.has_passed(shown.record) { shown.stop_looking_back() }
 
   // A move plays its cascade whichever tab made it, since any of them may make the opponent's.
-  if not @is_looking_back { play_cascade(@record.cascade_since(@followed)) }
-  @followed = @record
+  if not shown.is_looking_back { cascade.play(saved.record.cascade_since(@followed)) }
+  @followed = saved.record
 }
-
-action play_cascade(changes: List<Change>) {
-  restart if running
-
-  @cascade = changes
-  await sleep(cascade_step * changes.size + shout_time)
-  end_cascade()
-}
-
-pub fn end_cascade() { @cascade = [] }
 
 task play_for_the_page {
   run while @is_pages_turn
-  restart on @record
+  restart on saved.record
 
-  await sleep(pause + cascade_step * @last_cascade.size)
-  move = @record.page_move() else return
+  await sleep(pause + cascade.step * @last_cascade.size)
+  move = saved.record.page_move() else return
 
   // A tab hears no other while it thinks, which in the background can take seconds. If the game has
   // gone on meanwhile, the news restarts this task before it can save over that.
   await sleep(time_to_catch_up)
-  if not @is_looking_back { selection.stop_checking() }
-  go_to(@record.after(move))
+  if not shown.is_looking_back { selection.stop_checking() }
+  go_to(saved.record.after(move))
 }

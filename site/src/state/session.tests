@@ -6,7 +6,7 @@ import ../helpers {
   unreadable_parts,
 }
 import ../rules/opponent { choose }
-import ../rules/progress { Part }
+import ../rules/progress { Part, Progress }
 import ../rules/puzzles { puzzles }
 import ./scrolling { Ruler }
 

@@ -2,10 +2,10 @@
 import icons { Icon }
 import ../rules/squares { all_squares, square_name }
 import ../state/selection
-import ../state/session
+import ../state/shown
 
 pub view BoardTools() {
-  if all_squares.all(square => session.game.board.card_at(square) is none) { return }
+  if all_squares.all(square => shown.game.board.card_at(square) is none) { return }
 
   <section class="note tools" aria-label="Look closer">
     <div>

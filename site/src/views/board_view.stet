@@ -1,6 +1,6 @@
 import ../rules/squares { Side, Square, all_squares, neighbor }
 import ../state/selection
-import ../state/session
+import ../state/shown
 import ./square_view { SquareView }
 import ./trail { Trail }
 
@@ -27,11 +27,11 @@ pub view BoardView() {
     class="board"
     role="group"
     aria-label="Board"
-    key={session.setup}
+    key={shown.setup}
     on.keydown={move_cursor(event)}
   >
     if selection.inspected is some(inspected) {
-      <Trail links={selection.links} verdict={session.game.board.verdict(inspected)}/>
+      <Trail links={selection.links} verdict={shown.game.board.verdict(inspected)}/>
     }
     for square in all_squares {
       <SquareView square={square} is_cursor={square == @cursor} on.reach={@cursor = square}/>

@@ -3,8 +3,9 @@ import icons { Icon }
 import ../rules/advice { Turn }
 import ../rules/review { Finding }
 import ../state/coach
+import ../state/saved
 import ../state/selection
-import ../state/session
+import ../state/shown
 import ../words/advice_words { advice_sentence, played_sentence, worth_sentence }
 import ../words/game_words { player_name }
 
@@ -27,7 +28,7 @@ pub view CoachView() {
     aria-label="Advice"
     tabindex="-1"
   >
-    if not session.present.is_over() {
+    if not saved.game.is_over() {
       <HintButton/>
     } else if coach.stage is :not_asked {
       <button class="small" on.click={coach.review_the_game()}>
@@ -77,15 +78,15 @@ view HintButton() {
 }
 
 view Advice(turn: Turn) {
-  <p id="advice" class="advice">{advice_sentence(session.game, turn)}</p>
-  <small>{worth_sentence(session.game)}</small>
+  <p id="advice" class="advice">{advice_sentence(shown.game, turn)}</p>
+  <small>{worth_sentence(shown.game)}</small>
 }
 
 view Lesson(mark: Finding) {
-  name = player_name(session.setup, session.game.player)
+  name = player_name(shown.setup, shown.game.player)
 
   <h2>"Move {mark.number} cost {mark.cost()}"</h2>
-  <p>"{name} {played_sentence(session.game, mark.played)}"</p>
+  <p>"{name} {played_sentence(shown.game, mark.played)}"</p>
   <Advice turn={mark.advised}/>
 }
 

@@ -3,7 +3,7 @@ import browser
 import icons { Icon }
 import widgets/dialog
 import ../rules/link { link_to }
-import ../state/session
+import ../state/shown
 
 const time_to_read = 4s
 
@@ -18,7 +18,7 @@ pub view CopyLink() {
 
     claim never uses Storage
 
-    fragment = link_to(session.shown) else return
+    fragment = link_to(shown.record) else return
     link = "{window.origin}{window.location.pathname}#{fragment}"
     @is_copied = false
     if not await Clipboard.write(link) {

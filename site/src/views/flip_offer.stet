@@ -4,13 +4,15 @@ import ../rules/cards { Player }
 import ../rules/cascades { changes }
 import ../rules/game { Game, Move }
 import ../rules/squares { Square, square_name }
+import ../state/cascade
 import ../state/selection
 import ../state/session
+import ../state/shown
 import ../words/game_words { cascade_sentence, player_name }
 import ../words/statement_words { sentence }
 
 pub view FlipOffer(square: Square) {
-  laid = session.game.board.card_at(square) else return
+  laid = shown.game.board.card_at(square) else return
 
   <section class="note flip-offer" aria-label="The other side">
     <p class="underside">
@@ -21,7 +23,7 @@ pub view FlipOffer(square: Square) {
     </p>
     if laid.is_flipped {
       <p class="obstacle">"A card can't be flipped twice."</p>
-    } else if not session.game.is_over() {
+    } else if not shown.game.is_over() {
       <Outcome square={square}/>
       <FlipButton square={square}/>
     }
@@ -29,7 +31,7 @@ pub view FlipOffer(square: Square) {
 }
 
 view Outcome(square: Square) {
-  before = session.game.board
+  before = shown.game.board
 
   if not before.is_flippable(square) { return }
 
@@ -46,7 +48,7 @@ view Outcome(square: Square) {
   <ul class="swing">
     for player in Player.all {
       <li class={player.name}>
-        "{player_name(session.setup, player)} "
+        "{player_name(shown.setup, player)} "
         <b>"{before.score(player)} → {after.score(player)}"</b>
       </li>
     }
@@ -56,7 +58,7 @@ view Outcome(square: Square) {
 view FlipButton(square: Square) {
   move = Move.flip(square)
 
-  if session.can_play(move) {
+  if shown.can_play(move) {
     <button
       class="primary"
       on.click={
@@ -72,13 +74,13 @@ view FlipButton(square: Square) {
       "Flip {square_name(square)}"
     </button>
   } else {
-    <p class="obstacle">{obstacle(session.game)}</p>
+    <p class="obstacle">{obstacle(shown.game)}</p>
   }
 }
 
 fn obstacle(game: Game) -> Text {
-  if session.is_looking_back { return "You can't flip while you're looking back." }
-  if not session.is_persons_turn { return "You can only flip on your own turn." }
+  if shown.is_looking_back { return "You can't flip while you're looking back." }
+  if not shown.is_persons_turn { return "You can only flip on your own turn." }
   if game.seat(game.player).flips_left == 0 { return "You have no flips left." }
   "You can only flip once in a turn."
 }

@@ -2,36 +2,37 @@
 import ../rules/game { Game }
 import ../rules/squares { all_squares, square_name }
 import ../rules/statements { Verdict }
+import ../state/saved
 import ../state/selection
-import ../state/session
+import ../state/shown
 import ../words/game_words { move_sentence, player_name, result_sentence, turn_heading }
 import ./play_from_here { PlayFromHere }
 import ./puzzle_brief { PuzzleExit }
 
 pub view Headline() {
-  game = session.game
+  game = shown.game
   player = if game.is_over() { game.leader() } else { game.player }
 
   // The last move is always read out. After a person's own flip there's room to show it too.
   shows_the_flip = game.has_flipped
-    and session.is_persons_turn
-    and not session.is_looking_back
+    and shown.is_persons_turn
+    and not shown.is_looking_back
     and selection.attention is :idle
 
   <div
     id="headline"
     class="headline {player?.name else "drawn"}"
-    class.past={session.is_looking_back}
+    class.past={shown.is_looking_back}
     class.over={game.is_over()}
     class.two-lines={shows_the_flip}
   >
     <p class.sr-only={not shows_the_flip} aria-live="polite">
-      if session.events.last() is some(event) {
-        "{player_name(session.setup, event.player)} {move_sentence(event)}"
+      if saved.events.last() is some(event) {
+        "{player_name(shown.setup, event.player)} {move_sentence(event)}"
       }
     </p>
     <p role="status">
-      if session.is_looking_back { <strong>{past_heading()}</strong> " " }
+      if shown.is_looking_back { <strong>{past_heading()}</strong> " " }
       if selection.is_peeking {
         "These are the backs of the cards."
       } else if selection.attention is :rechecking(recheck) {
@@ -40,33 +41,33 @@ pub view Headline() {
         } else {
           "Truth is spreading from the stones…"
         }
-      } else if session.is_looking_back {
+      } else if shown.is_looking_back {
         {past_move()}
       } else if game.is_over() {
-        <strong>{result_sentence(session.setup, game)}</strong>
+        <strong>{result_sentence(shown.setup, game)}</strong>
       } else {
-        <strong>{turn_heading(session.setup, game.player)}</strong>
+        <strong>{turn_heading(shown.setup, game.player)}</strong>
         " {advice(game)}"
       }
     </p>
-    if session.is_looking_back { <PlayFromHere/> }
-    if game.is_over() and session.setup is :puzzle(index) { <PuzzleExit index={index}/> }
+    if shown.is_looking_back { <PlayFromHere/> }
+    if game.is_over() and shown.setup is :puzzle(index) { <PuzzleExit index={index}/> }
   </div>
 }
 
 fn past_heading() -> Text {
-  number = session.shown.moves.size
-  if number == 0 { "The start." } else { "Move {number} of {session.record.moves.size}." }
+  number = shown.record.moves.size
+  if number == 0 { "The start." } else { "Move {number} of {saved.record.moves.size}." }
 }
 
 fn past_move() -> Text {
-  event = session.shown.events().last() else return "No move has been made yet."
-  "{player_name(session.setup, event.player)} {move_sentence(event)}"
+  event = shown.record.events().last() else return "No move has been made yet."
+  "{player_name(shown.setup, event.player)} {move_sentence(event)}"
 }
 
 fn advice(game: Game) -> Text {
-  if not session.is_persons_turn {
-    some(:flip(square)) = session.record.moves.last() else return "It's searching for a cascade."
+  if not shown.is_persons_turn {
+    some(:flip(square)) = saved.record.moves.last() else return "It's searching for a cascade."
     return "It has flipped {square_name(square)}!"
   }
 

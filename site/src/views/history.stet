@@ -1,12 +1,14 @@
 // What has happened so far, newest first. Each move leads to the table as it stood just after it.
 import ../rules/record { Event }
 import ../state/coach
+import ../state/saved
 import ../state/session
+import ../state/shown
 import ../words/game_words { cascade_sentence, move_sentence, player_name }
 import ./coach_view { show_the_lesson }
 
 pub view History() {
-  live seen: Size? = if session.is_looking_back { session.shown.moves.size } else { none }
+  live seen: Size? = if shown.is_looking_back { shown.record.moves.size } else { none }
 
   task keep_the_shown_move_in_sight {
     restart on @seen
@@ -19,12 +21,12 @@ pub view History() {
     if coach.lesson is some(mark) { Window.scroll_into_view("move-{mark.number}") }
   }
 
-  if session.events.is_empty() { return }
+  if saved.events.is_empty() { return }
 
   <section class="note moves" aria-label="Moves">
     <h2>"Moves"</h2>
     <ol id="history" class="history" reversed>
-      for event in session.events.reversed() { <Entry event={event}/> }
+      for event in saved.events.reversed() { <Entry event={event}/> }
     </ol>
   </section>
 }
@@ -35,7 +37,7 @@ view Entry(event: Event) {
   <li id="move-{event.number}" class={event.player.name}>
     <button
       class="plain move"
-      aria-current={if event.number == session.shown.moves.size { "step" } else { none }}
+      aria-current={if event.number == shown.record.moves.size { "step" } else { none }}
       on.click={
         session.look_at(event.number)
         Window.scroll_into_view("middle")
@@ -43,7 +45,7 @@ view Entry(event: Event) {
     >
       <span class="ordinal">"{event.number}. "</span>
       <span>
-        <b>{player_name(session.setup, event.player)}</b>
+        <b>{player_name(shown.setup, event.player)}</b>
         " {move_sentence(event)}"
         if not others.is_empty() { <em>" {cascade_sentence(others, "turned")}"</em> }
       </span>

@@ -3,7 +3,7 @@ import icons { Icon }
 import ../rules/reasons { Link }
 import ../rules/squares { Square, square_name }
 import ../state/selection
-import ../state/session
+import ../state/shown
 import ../words/reason_words { chain_summary, link_sentence }
 import ../words/statement_words { sentence }
 
@@ -15,7 +15,7 @@ pub view Inspector(square: Square) {
     Window.scroll("reasons", 0, 0)
   }
 
-  board = session.game.board
+  board = shown.game.board
   word = board.verdict(square).word
 
   <section id="reasons" class="note inspector" aria-label="Reasons">
@@ -35,7 +35,7 @@ pub view Inspector(square: Square) {
 }
 
 view Reason(link: Link) {
-  board = session.game.board
+  board = shown.game.board
 
   <li
     data-verdict={board.verdict(link.square).word}

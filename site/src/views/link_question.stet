@@ -1,6 +1,6 @@
 // Asks before a link costs the saved duel a move.
 import widgets/dialog
-import ../state/session
+import ../state/saved
 import ../state/sharing
 
 pub view LinkQuestion() {
@@ -9,7 +9,7 @@ pub view LinkQuestion() {
   <dialog.AlertDialog aria-label="Open this link?" on.close={sharing.drop_the_link()}>
     <form on.submit={sharing.accept_the_link()}>
       <h2>"Open this link?"</h2>
-      if session.is_duel_under_way {
+      if saved.is_duel_under_way {
         <p>"Opening it ends the duel that's under way. You can't get it back."</p>
       } else {
         <p>"Opening it replaces your saved duel. You can't get it back."</p>
@@ -17,7 +17,7 @@ pub view LinkQuestion() {
       <footer>
         <button type="button" autofocus on.click={sharing.drop_the_link()}>"Cancel"</button>
         <button class="danger">
-          if session.is_duel_under_way { "End it and open" } else { "Replace it and open" }
+          if saved.is_duel_under_way { "End it and open" } else { "Replace it and open" }
         </button>
       </footer>
     </form>

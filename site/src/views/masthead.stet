@@ -1,7 +1,9 @@
 import icons { Icon }
 import widgets/tabs
 import ../rules/progress { Mode }
+import ../state/saved
 import ../state/session
+import ../state/shown
 import ./copy_link { CopyLink }
 import ./guide { Rules }
 import ./new_game { NewGame }
@@ -16,13 +18,13 @@ pub view Masthead() {
       id="modes"
       aria-label="Ways to play"
       items={Mode.all}
-      selected={session.mode}
+      selected={saved.mode}
       on.select={session.switch_to(value)}
     >
       view label(mode) { {mode.title} }
     </tabs.Tabs>
     <div class="commands">
-      if session.setup is :duel(_, _, _) { <CopyLink/> }
+      if shown.setup is :duel(_, _, _) { <CopyLink/> }
       <button class="ghost" on.click={@is_reading_rules = true}>
         <Icon name={icons.book_open}/>
         "Rules"
@@ -31,10 +33,10 @@ pub view Masthead() {
         <Icon name={icons.undo_2}/>
         "Undo"
       </button>
-      if session.setup is :puzzle(index) {
+      if shown.setup is :puzzle(index) {
         <button on.click={session.start_puzzle(index)}>"Start over"</button>
       } else {
-        <button class.primary={session.present.is_over()} on.click={@is_dealing = true}>
+        <button class.primary={saved.game.is_over()} on.click={@is_dealing = true}>
           "New game"
         </button>
       }

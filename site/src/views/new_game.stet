@@ -1,7 +1,9 @@
 // The dialog that starts a game.
 import widgets/dialog
 import ../rules/opponent { Level }
+import ../state/saved
 import ../state/session
+import ../state/shown
 
 table reputation(rival: Level?) -> Str {
   some(:gossip)     => "Grabs the nearest point, and wastes its flips."
@@ -11,7 +13,7 @@ table reputation(rival: Level?) -> Str {
 }
 
 pub view NewGame(on.close) {
-  var rival = session.setup.rival()
+  var rival = shown.setup.rival()
   var does_gold_open = false
 
   fn start() {
@@ -32,7 +34,7 @@ pub view NewGame(on.close) {
         </label>
       }
       <label><input type="checkbox" checked={edit @does_gold_open}/>"Let them go first"</label>
-      if session.is_duel_under_way {
+      if saved.is_duel_under_way {
         <p class="alert warning">
           "Dealing ends the duel that's under way. You can't get it back."
         </p>

@@ -1,5 +1,6 @@
 // Says if a link, or parts of the save, couldn't be read.
 import icons { Icon }
+import ../state/saved
 import ../state/session
 import ../state/sharing
 import ../words/lists { listed }
@@ -11,10 +12,10 @@ pub view Notices() {
     </Notice>
   }
 
-  if session.lost.is_empty() { return }
+  if saved.lost.is_empty() { return }
 
-  parts = listed(session.lost.map(part => part.title))
-  subject = if session.lost.size == 1 { "it has" } else { "they have" }
+  parts = listed(saved.lost.map(part => part.title))
+  subject = if saved.lost.size == 1 { "it has" } else { "they have" }
 
   <Notice close_label="Close the notice" on.close={session.close_notice()}>
     "Your saved {parts} couldn't be read, so {subject} started afresh."

@@ -2,6 +2,7 @@
 import ../rules/cards { Player }
 import ../rules/squares { Side }
 import ../rules/statements { Statement, Verdict }
+import ../state/shown
 import ../words/statement_words { gist, sentence }
 
 // The symbol on a card's arrows.

@@ -1,12 +1,14 @@
 // The way to make the shown position the present.
 import widgets/dialog
+import ../state/saved
 import ../state/session
+import ../state/shown
 
 pub view PlayFromHere() {
   var is_asking = false
 
   // The game may go on while the question is open, so this has to follow it.
-  dropped = session.record.moves.size - session.shown.moves.size
+  dropped = saved.record.moves.size - shown.record.moves.size
 
   <button class="primary small" on.click={@is_asking = true}>"Play from here"</button>
   if @is_asking {

@@ -1,6 +1,8 @@
 // What the open puzzle asks for, and the way to the others.
 import ../rules/puzzles { PuzzleIndex, puzzles }
+import ../state/saved
 import ../state/session
+import ../state/shown
 
 pub view PuzzleBrief(index: PuzzleIndex) {
   puzzle = puzzles[index]
@@ -8,7 +10,7 @@ pub view PuzzleBrief(index: PuzzleIndex) {
   <section class="note brief" aria-label="Puzzle">
     <nav aria-label="All puzzles">
       for other in 0..puzzles.size {
-        is_solved = session.solved.has(other)
+        is_solved = saved.solved.has(other)
 
         <button
           class="plain"
@@ -32,7 +34,7 @@ pub view PuzzleBrief(index: PuzzleIndex) {
 
 // Where to go once a puzzle's last card is down.
 pub view PuzzleExit(index: PuzzleIndex) {
-  if session.game.leader() != :blue {
+  if shown.game.leader() != :blue {
     <button class="primary small" on.click={session.start_puzzle(index)}>"Try again"</button>
   } else if PuzzleIndex.of(index + 1) is some(next) {
     <button class="primary small" on.click={session.start_puzzle(next)}>"Next puzzle"</button>

@@ -3,15 +3,15 @@ import icons { Icon }
 import ../rules/cards { Player }
 import ../state/coach
 import ../state/selection
-import ../state/session
+import ../state/shown
 import ../words/game_words { player_name }
 import ../words/statement_words { gist, sentence }
 import ./pieces { Face }
 
 pub view SeatView(player: Player) {
-  game = session.game
+  game = shown.game
   flips_left = game.seat(player).flips_left
-  name = player_name(session.setup, player)
+  name = player_name(shown.setup, player)
 
   <section
     class="seat {player.name}"
@@ -41,16 +41,16 @@ pub view SeatView(player: Player) {
 
 // The other player's hand is drawn small.
 view Hand(player: Player) {
-  is_own = player == session.person
+  is_own = player == shown.person
 
   <div class="hand" class.own={is_own}>
-    for slot, card in session.game.seat(player).hand key slot {
+    for slot, card in shown.game.seat(player).hand key slot {
       <button
         class="plain slot"
         class.advised={is_own and coach.advised?.slot == slot}
         aria-label="{sentence(card.front)}. On the back: {sentence(card.back)}."
         aria-pressed={is_own and selection.held_slot == slot}
-        disabled={not is_own or session.is_looking_back}
+        disabled={not is_own or shown.is_looking_back}
         on.click={selection.pick_up(slot)}
       >
         <span class="drawn" key={sentence(card.front)}>

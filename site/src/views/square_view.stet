@@ -4,15 +4,16 @@ import ../rules/board { Board }
 import ../rules/cards { Laid }
 import ../rules/squares { Square, square_name }
 import ../rules/statements { Statement, Verdict }
+import ../state/cascade
 import ../state/coach
 import ../state/selection
-import ../state/session
+import ../state/shown
 import ../words/game_words { player_name, possessive }
 import ../words/statement_words { sentence }
 import ./pieces { Face, Stone }
 
 pub view SquareView(square: Square, is_cursor: Bool, on.reach) {
-  board = session.game.board
+  board = shown.game.board
 
   <button
     class="plain square"
@@ -31,7 +32,7 @@ pub view SquareView(square: Square, is_cursor: Bool, on.reach) {
     }
     on.blur={selection.consider(none)}
   >
-    <span class="name" class.latest={session.shown.moves.last()?.square() == square}>
+    <span class="name" class.latest={shown.record.moves.last()?.square() == square}>
       {square_name(square)}
     </span>
     match board.cells[square] {
@@ -51,7 +52,7 @@ pub view SquareView(square: Square, is_cursor: Bool, on.reach) {
 
 // While a card is held, each empty square shows the verdict that it would get there.
 view Vacancy(square: Square) {
-  game = session.game
+  game = shown.game
   move = selection.lay_on(square)
   verdict = selection.forecast(square)
 
@@ -71,11 +72,11 @@ view Vacancy(square: Square) {
 }
 
 view LaidCard(square: Square, laid: Laid) {
-  cascade = session.cascade
-  place = cascade.find_where(change => change.square == square)
-  is_exposed = place is some(at) and cascade[at].from == :truthful and cascade[at].to == :lying
+  changes = cascade.changes
+  place = changes.find_where(change => change.square == square)
+  is_exposed = place is some(at) and changes[at].from == :truthful and changes[at].to == :lying
   is_rechecking = selection.attention is :rechecking(_)
-  wait = if is_rechecking { 0s } else { session.cascade_step * (place else 0) }
+  wait = if is_rechecking { 0s } else { cascade.step * (place else 0) }
   (statement, verdict) = face_of(square, laid)
 
   <span
@@ -99,7 +100,7 @@ fn face_of(square: Square, laid: Laid) -> (Statement, Verdict?) {
   match selection.attention {
     :peeking => (laid.underside(), none)
     :rechecking(recheck) => (laid.showing(), recheck.verdict(square))
-    else => (laid.showing(), session.game.board.verdict(square))
+    else => (laid.showing(), shown.game.board.verdict(square))
   }
 }
 
@@ -112,10 +113,10 @@ fn describe(board: Board, square: Square) -> Text {
     :card(laid) => {
       (statement, verdict) = face_of(square, laid)
       words = "“{sentence(statement)}”"
-      if verdict is some(shown) {
-        "{player_name(session.setup, laid.owner)} said {words}, which is {shown.word}"
+      if verdict is some(known) {
+        "{player_name(shown.setup, laid.owner)} said {words}, which is {known.word}"
       } else {
-        "{possessive(session.setup, laid.owner)} card, with {words} on its back"
+        "{possessive(shown.setup, laid.owner)} card, with {words} on its back"
       }
     }
   }

@@ -1,9 +1,10 @@
 // The buttons that step through a game's moves.
 import ../state/session
+import ../state/shown
 
 pub view Steps() {
-  is_at_start = session.shown.moves.is_empty()
-  is_at_end = not session.is_looking_back
+  is_at_start = shown.record.moves.is_empty()
+  is_at_end = not shown.is_looking_back
 
   <div id="steps" class="steps" role="group" aria-label="Look back">
     <Step label="Start" is_off={is_at_start} on.press={session.look_at(0)}/>
