@@ -1,9 +1,10 @@
 import widgets/tabs
+import ./state/endings { Endings }
 import ./state/keys
-import ./state/saved
+import ./state/pages_turn
+import ./state/saved { Follower }
 import ./state/scrolling { PageRuler, Ruler }
 import ./state/selection
-import ./state/session
 import ./state/shown
 import ./views/board_tools { BoardTools }
 import ./views/board_view { BoardView }
@@ -21,7 +22,7 @@ import ./views/seat_view { SeatView }
 import ./views/steps { Steps }
 import ./views/weak_spots { WeakSpots }
 
-with Ruler = PageRuler {}, saved.Follower = session.Session {}
+with Ruler = PageRuler {}, Follower = Endings {}
 
 view Page() {
   <div class="dark page" on.keydown={keys.press(event)}>

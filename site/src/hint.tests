@@ -1,8 +1,10 @@
+import json
 import test_tabs { css, open_tab, wait }
 import ./helpers {
-  NoLayout, advice, flip, hand_card, lay, lost_game, marked, open_game, open_puzzle, save_key,
-  scores, square,
+  NoLayout, advice, flip, friends_link, hand_card, lay, lost_game, marked, open_game, open_puzzle,
+  open_save, save_key, scores, square,
 }
+import ./rules/progress { Progress }
 import ./rules/record { Record }
 import ./state/scrolling { Ruler }
 
@@ -54,6 +56,15 @@ test "a hint goes when another tab moves" {
   expect marked(tab).size == 2
   lay(other, 1, "A1")
   expect advice(tab) == [] and marked(tab) == []
+}
+
+test "a hint goes when closing a notice, or a link that's held back, shows that the tab is behind" {
+  tab = open_save(json.encode(Progress { duel: lost_game.up_to(17), lost: [:puzzle] }))
+  tab.click("Hint")
+  expect advice(tab).size == 1
+  tab.store(:local, save_key, json.encode(Progress { duel: lost_game.up_to(19) }), is_heard: false)
+  if each(true, false) { tab.click("Close the notice") } else { tab.visit(friends_link) }
+  expect scores(tab) == "3-7" and advice(tab) == [] and marked(tab) == []
 }
 
 test "Hint is off on the opponent's turn and while looking back" {

@@ -2,9 +2,8 @@
 import worker
 import ../rules/advice { Turn }
 import ../rules/record { Record }
-import ../rules/review { Finding, costliest, marks_among, review_turn, turns_to_review }
+import ../rules/review { Finding, marks_among, review_turn, turns_to_review }
 import ./saved
-import ./session
 import ./shown
 
 // Long enough for the page to be drawn, and to hear a click.
@@ -50,7 +49,6 @@ pub action review_the_game() {
   }
 
   @stage = :finished(marks_among(findings))
-  if costliest(@marks) is some(worst) and not shown.is_looking_back { session.look_at(worst.start) }
 }
 
 fn think_over(duel: Record, number: Size) -> Finding {
@@ -62,7 +60,7 @@ fn think_over(duel: Record, number: Size) -> Finding {
 }
 
 // A review is of one list of moves, so it ends as soon as the duel has any other.
-pub fn follow_the_duel(duel: Record) {
+pub fn drop_review_unless_of(duel: Record) {
   if @reviewed == duel { return }
   review_the_game.stop()
   @stage = :not_asked

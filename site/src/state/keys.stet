@@ -1,5 +1,6 @@
 // The keyboard's shortcuts.
 import widgets/shortcuts
+import ./looking_back
 import ./selection
 import ./session
 import ./shown
@@ -32,9 +33,9 @@ pub fn press(event: KeyEvent) {
     :put_down => selection.clear()
     // There's no redo, so a key that's held down mustn't go on taking moves back.
     :undo => if not event.repeat { session.undo() }
-    :start => session.look_at(0)
-    :back => session.step_back()
-    :forward => session.step_forward()
-    :present => session.return_to_the_game()
+    :start => looking_back.look_at(0)
+    :back => looking_back.step_back()
+    :forward => looking_back.step_forward()
+    :present => looking_back.return_to_the_game()
   }
 }

@@ -6,7 +6,6 @@ import ../rules/recheck { Recheck }
 import ../rules/squares { Square }
 import ../rules/statements { Verdict }
 import ./cascade
-import ./session
 import ./shown
 
 const recheck_step = 320ms
@@ -46,16 +45,6 @@ pub fn lay_on(square: Square) -> Move? {
 // The verdict that the held card would get on a square.
 pub fn forecast(square: Square) -> Verdict? {
   shown.game.board_after(try lay_on(square)).verdict(square)
-}
-
-pub fn press(square: Square) {
-  if not shown.game.board.is_empty_at(square) {
-    inspect(square)
-  } else if lay_on(square) is some(move) {
-    session.play(move)
-  } else if @held_slot is none {
-    clear()
-  }
 }
 
 pub fn pick_up(slot: Size) {

@@ -3,7 +3,8 @@ import browser
 import router
 import ../rules/link { read_link }
 import ../rules/record { Record }
-import ./session
+import ./endings
+import ./saved
 
 pub var is_link_unreadable = false
 
@@ -20,15 +21,21 @@ task open_the_link {
   if router.fragment().is_empty() { return }
   linked = read_link(router.fragment())
   @is_link_unreadable = linked is none
-  if linked is some(duel) and not session.open_link(duel) {
-    @offered = duel
-  } else {
+  duel = linked else return drop_the_link()
+  if saved.open_link(duel) {
+    endings.after(:link)
     drop_the_link()
+  } else {
+    @offered = duel
   }
 }
 
 pub fn accept_the_link() {
-  if @offered is some(duel) { session.open_link_anyway(duel) }
+  if @offered is some(duel) {
+    saved.open(duel)
+    endings.after(:link)
+  }
+
   drop_the_link()
 }
 

@@ -1,8 +1,8 @@
 // What has happened so far, newest first. Each move leads to the table as it stood just after it.
 import ../rules/record { Event }
 import ../state/coach
+import ../state/looking_back
 import ../state/saved
-import ../state/session
 import ../state/shown
 import ../words/game_words { cascade_sentence, move_sentence, player_name }
 import ./coach_view { show_the_lesson }
@@ -39,7 +39,7 @@ view Entry(event: Event) {
       class="plain move"
       aria-current={if event.number == shown.record.moves.size { "step" } else { none }}
       on.click={
-        session.look_at(event.number)
+        looking_back.look_at(event.number)
         Window.scroll_into_view("middle")
       }
     >
@@ -56,7 +56,7 @@ view Entry(event: Event) {
         aria-label="Move {mark.number} cost {mark.cost()}"
         aria-pressed={coach.lesson == mark}
         on.click={
-          session.look_at(mark.start)
+          looking_back.look_at(mark.start)
           show_the_lesson()
         }
       >

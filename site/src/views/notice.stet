@@ -1,7 +1,6 @@
 // Says if a link, or parts of the save, couldn't be read.
 import icons { Icon }
 import ../state/saved
-import ../state/session
 import ../state/sharing
 import ../words/lists { listed }
 
@@ -17,7 +16,7 @@ pub view Notices() {
   parts = listed(saved.lost.map(part => part.title))
   subject = if saved.lost.size == 1 { "it has" } else { "they have" }
 
-  <Notice close_label="Close the notice" on.close={session.close_notice()}>
+  <Notice close_label="Close the notice" on.close={saved.close_notice()}>
     "Your saved {parts} couldn't be read, so {subject} started afresh."
   </Notice>
 }

@@ -7,6 +7,7 @@ import ../rules/statements { Statement, Verdict }
 import ../state/cascade
 import ../state/coach
 import ../state/selection
+import ../state/session
 import ../state/shown
 import ../words/game_words { player_name, possessive }
 import ../words/statement_words { sentence }
@@ -23,7 +24,7 @@ pub view SquareView(square: Square, is_cursor: Bool, on.reach) {
     id="square-{square}"
     tabindex={if is_cursor { 0 } else { -1 }}
     aria-label="{square_name(square)}: {describe(board, square)}"
-    on.click={selection.press(square)}
+    on.click={session.press(square)}
     on.pointerenter={selection.consider(selection.lay_on(square))}
     on.pointerleave={selection.consider(none)}
     on.focus={

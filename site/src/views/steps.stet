@@ -1,5 +1,5 @@
 // The buttons that step through a game's moves.
-import ../state/session
+import ../state/looking_back
 import ../state/shown
 
 pub view Steps() {
@@ -7,10 +7,14 @@ pub view Steps() {
   is_at_end = not shown.is_looking_back
 
   <div id="steps" class="steps" role="group" aria-label="Look back">
-    <Step label="Start" is_off={is_at_start} on.press={session.look_at(0)}/>
-    <Step label="Back" is_off={is_at_start} on.press={session.step_back()}/>
-    <Step label="Forward" is_off={is_at_end} on.press={session.step_forward()}/>
-    <Step label="Return to the game" is_off={is_at_end} on.press={session.return_to_the_game()}/>
+    <Step label="Start" is_off={is_at_start} on.press={looking_back.look_at(0)}/>
+    <Step label="Back" is_off={is_at_start} on.press={looking_back.step_back()}/>
+    <Step label="Forward" is_off={is_at_end} on.press={looking_back.step_forward()}/>
+    <Step
+      label="Return to the game"
+      is_off={is_at_end}
+      on.press={looking_back.return_to_the_game()}
+    />
   </div>
 }
 
