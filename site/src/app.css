@@ -23,7 +23,8 @@
   .past > :global(.moves:has(li:nth-child(7))) { min-height: 15rem }
 }
 
-/* On a narrow screen the reasons come straight after the board, while they're showing. */
+/* On a narrow screen the reasons come straight after the board, while they're showing.
+   `wide_screen` in state/scrolling.stet has to agree with this width. */
 @media (max-width: 1060px) {
   .page { width: auto; max-width: clamp(420px, 100dvh - 366px, 680px); padding-inline: 8px }
 

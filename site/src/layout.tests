@@ -170,6 +170,19 @@ test "the list of moves uses all the room beside the board, and follows the show
   expect is_in_sight(tab, move_numbered(1), 700)
 }
 
+test "the list follows the shown move on just those screens where it's beside the board" {
+  set_time_limit(120s)
+  (width, is_beside) = each((1060, false), (1061, true))
+  tab = open_game(lost_game)
+  tab.resize(width, 700)
+  (board, list) = (tab.bounding_box(css(".board")), tab.bounding_box(css(".moves")))
+  expect (list.x >= board.x + board.width) == is_beside
+  tab.click("Start")
+  wait(1s)
+  expect is_in_sight(tab, move_numbered(1), 700) == is_beside
+  expect is_in_sight(tab, css(".board"), 700)
+}
+
 test "a review's marks are inside the list, and its advice is in sight with the board" {
   set_time_limit(120s)
   (width, height) = each((375, 667), (1280, 640))

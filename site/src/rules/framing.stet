@@ -51,8 +51,14 @@ pub fn Layout.distance_to_scroll(self) -> Int {
     if wanted.bottom - wanted.top <= @window_height { return @nearest(wanted, 0) }
   }
 
-  // Not even the board fits, so this shows the most of it that has the move's own square.
-  @nearest(@with_steps(@square), @nearest(@board, @nearest(whole_board, 0)))
+  // The board and the steps don't fit, so first the window is filled with them, and nothing else.
+  filled = @nearest(whole_board, 0)
+
+  // Then as much of the board as can be is brought into the window, even if the steps cover some.
+  most_of_the_board = @nearest(@board, filled)
+
+  // Whatever else is cut off, the move's own square is shown, clear of the steps.
+  @nearest(@with_steps(@square), most_of_the_board)
 }
 
 // The nearest distance to `start` that shows all of a part, or fills the window with it.

@@ -1,8 +1,33 @@
-// Bringing a person's move into sight.
+// All the scrolling that the page does by itself.
 import browser
 import page
 import ../rules/framing { Layout, Span }
 import ../rules/squares { Square }
+
+// Where app.css puts the notes beside the board. layout.tests checks that the two widths agree.
+const wide_screen = "(min-width: 1061px)"
+
+// Where there isn't room for all of them, the later ones win.
+fn show_in_turn(ids: [Str]) {
+  for id in ids { Window.scroll_into_view(id) }
+}
+
+pub fn show_the_hint() { show_in_turn(["coach", "board"]) }
+
+// The headline has Play from here.
+pub fn show_the_lesson() { show_in_turn(["coach", "headline", "advice", "board"]) }
+
+// The board, with the line above it and the steps below.
+pub fn show_the_position() { Window.scroll_into_view("middle") }
+
+pub fn show_the_top_of_the_page() { window.scroll_to(0.0, 0.0) }
+pub fn show_the_top_of_the_reasons() { Window.scroll("reasons", 0, 0) }
+pub fn show_the_top_of_the_list() { Window.scroll("history", 0, 0) }
+
+pub fn show_in_the_list(move_number: Size) {
+  // On a narrow screen the list is below the board, which this would scroll out of sight.
+  if Window.matches_media(wide_screen) { Window.scroll_into_view("move-{move_number}") }
+}
 
 // A test that measures the page has to run in Chromium, so most of them fake this.
 pub port Ruler {

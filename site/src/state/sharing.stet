@@ -1,10 +1,10 @@
 // Opening a link to a duel. What's here belongs to one tab, and none of it is saved.
-import browser
 import router
 import ../rules/link { read_link }
 import ../rules/record { Record }
 import ./endings
 import ./saved
+import ./scrolling
 
 pub var is_link_unreadable = false
 
@@ -44,7 +44,7 @@ pub fn drop_the_link() {
   @offered = none
 
   // The tab may be scrolled past the board and the notice, and the router would keep it there.
-  window.scroll_to(0.0, 0.0)
+  scrolling.show_the_top_of_the_page()
   router.replace(Href.on_this_site(@address_without_link) else "/")
 }
 

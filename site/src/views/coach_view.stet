@@ -4,6 +4,7 @@ import ../rules/advice { Turn }
 import ../rules/review { Finding }
 import ../state/coach
 import ../state/saved
+import ../state/scrolling
 import ../state/selection
 import ../state/shown
 import ../words/advice_words { advice_sentence, played_sentence, worth_sentence }
@@ -13,7 +14,7 @@ pub view CoachView() {
   task show_where_a_review_ends {
     restart on coach.marks
 
-    if coach.lesson is not none { show_the_lesson() }
+    if coach.lesson is not none { scrolling.show_the_lesson() }
   }
 
   // A chain needs the room, but advice stays, since a card has to be clicked to be flipped.
@@ -53,23 +54,13 @@ pub view CoachView() {
   </section>
 }
 
-// Where there isn't room for both, the board wins.
-fn show_the_hint() {
-  for id in ["coach", "board"] { Window.scroll_into_view(id) }
-}
-
-// Where there isn't room for all of these, the later ones win. The headline has Play from here.
-pub fn show_the_lesson() {
-  for id in ["coach", "headline", "advice", "board"] { Window.scroll_into_view(id) }
-}
-
 view HintButton() {
   <button
     class="small"
     disabled={not coach.can_hint}
     on.click={
       coach.give_hint()
-      show_the_hint()
+      scrolling.show_the_hint()
     }
   >
     <Icon name={icons.lightbulb}/>

@@ -3,9 +3,9 @@ import ../rules/record { Event }
 import ../state/coach
 import ../state/looking_back
 import ../state/saved
+import ../state/scrolling
 import ../state/shown
 import ../words/game_words { cascade_sentence, move_sentence, player_name }
-import ./coach_view { show_the_lesson }
 
 pub view History() {
   live seen: Size? = if shown.is_looking_back { shown.record.moves.size } else { none }
@@ -13,12 +13,9 @@ pub view History() {
   task keep_the_shown_move_in_sight {
     restart on @seen
 
-    number = @seen else return Window.scroll("history", 0, 0)
-
-    // On a narrow screen the list is below the board, which this would scroll out of sight.
-    if not Window.matches_media("(min-width: 1061px)") { return }
-    Window.scroll_into_view("move-{max(number, 1)}")
-    if coach.lesson is some(mark) { Window.scroll_into_view("move-{mark.number}") }
+    number = @seen else return scrolling.show_the_top_of_the_list()
+    scrolling.show_in_the_list(max(number, 1))
+    if coach.lesson is some(mark) { scrolling.show_in_the_list(mark.number) }
   }
 
   if saved.events.is_empty() { return }
@@ -40,7 +37,7 @@ view Entry(event: Event) {
       aria-current={if event.number == shown.record.moves.size { "step" } else { none }}
       on.click={
         looking_back.look_at(event.number)
-        Window.scroll_into_view("middle")
+        scrolling.show_the_position()
       }
     >
       <span class="ordinal">"{event.number}. "</span>
@@ -57,7 +54,7 @@ view Entry(event: Event) {
         aria-pressed={coach.lesson == mark}
         on.click={
           looking_back.look_at(mark.start)
-          show_the_lesson()
+          scrolling.show_the_lesson()
         }
       >
         "cost {mark.cost()}"

@@ -2,6 +2,7 @@
 import icons { Icon }
 import ../rules/reasons { Link }
 import ../rules/squares { Square, square_name }
+import ../state/scrolling
 import ../state/selection
 import ../state/shown
 import ../words/reason_words { chain_summary, link_sentence }
@@ -12,7 +13,7 @@ pub view Inspector(square: Square) {
   task show_from_the_top {
     restart on square
 
-    Window.scroll("reasons", 0, 0)
+    scrolling.show_the_top_of_the_reasons()
   }
 
   board = shown.game.board
