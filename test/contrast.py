@@ -3,26 +3,21 @@
 
 A page test can't force colors, so this needs a real tab. It goes by the pixels in a picture of it.
 """
-import itertools, json, time
+import itertools
 
-from browser import open_browser
-
-# The lost game of site/src/helpers.tests, and its move 19.
-LOST = "#duel-000000050002261c243c2a3b19601a3725401d411f0b491b2f202c2d114a833faaa5z"
-MOVE_19 = "#duel-000000050002261c243c2a3b19601a3725401d411f0b491b2f57624b35z"
+from browser import FIRST_CARD, button, element, open_browser, square
+from games import LOST_GAME, MOVE_19
 
 SCREENS = list(itertools.product(["dark", "light"], [(1280, 800), (390, 800), (320, 640)]))
 
 # Ways to look at the board: what to click, and what's then on the page.
-PEEK = (".tools button", ".tools [aria-pressed=true]")
-HINT = (".coach button", ".square .advised")
-HOLD_A_CARD = (".own .slot", "[data-forecast]")
+PEEK = (button("Peek at backs"), ".tools [aria-pressed=true]")
+HINT = (button("Hint"), ".square .advised")
+HOLD_A_CARD = (FIRST_CARD, "[data-forecast]")
 
 HELPERS = """
-  const find = target => document.querySelector(target);
   const isDrawn = target => !!find(target)?.checkVisibility();
-  const cardsOf = name =>
-    [...document.querySelectorAll(`.square[aria-label*=": ${name}"]`)].map(({id}) => `#${id} .face`);
+  const cardsOf = name => findAll(`.square[aria-label*=": ${name}"]`).map(({id}) => `#${id} .face`);
   let picture;
 
   async function develop(png) {
@@ -47,35 +42,25 @@ HELPERS = """
 """
 
 
-def wait_for(target):
-    for _ in range(300):
-        if browser.evaluate(tab, f"!!document.querySelector({json.dumps(target)})"):
-            return
-        time.sleep(0.1)
-    raise TimeoutError(f"the page never had {target}")
+def click_to_get(target, outcome):
+    tab.click(target)
+    tab.wait_for(outcome)
 
 
-def click(target, outcome):
-    browser.evaluate(tab, f"find({json.dumps(target)}).click()")
-    wait_for(outcome)
-
-
-def set_screen(scheme, width, height):
+def force_colors(scheme):
     media = {"forced-colors": "active", "prefers-color-scheme": scheme}
     media["prefers-reduced-motion"] = "reduce"
     features = [{"name": name, "value": value} for name, value in media.items()]
-    browser.call("Emulation.setEmulatedMedia", tab, features=features)
-    screen = {"width": width, "height": height, "deviceScaleFactor": 2, "mobile": width < 1000}
-    browser.call("Emulation.setDeviceMetricsOverride", tab, **screen)
+    tab.call("Emulation.setEmulatedMedia", features=features)
 
 
 def take_picture():
-    browser.evaluate(tab, "scrollTo(0, 0)")
-    browser.evaluate(tab, f"develop('{browser.call('Page.captureScreenshot', tab)['data']}')")
+    tab.evaluate("scrollTo(0, 0)")
+    tab.evaluate(f"develop('{tab.call('Page.captureScreenshot')['data']}')")
 
 
 def colors(target):
-    found = browser.evaluate(tab, f"colors(find({json.dumps(target)}))")
+    found = tab.evaluate(f"colors({element(target)})")
     assert found, f"{target} can't be seen"
     return found
 
@@ -91,7 +76,7 @@ def contrast(*pair):
 
 
 def card(name):
-    return f"#square-{'ABCDE'.index(name[0]) + 5 * (int(name[1]) - 1)} .face"
+    return f"{square(name)} .face"
 
 
 def expect_readable(target, step):
@@ -101,7 +86,7 @@ def expect_readable(target, step):
 
 def expect_the_board(count, step, has_verdicts=True):
     take_picture()
-    blues, golds = [browser.evaluate(tab, f"cardsOf('{name}')") for name in ["You", "The Skeptic"]]
+    blues, golds = [tab.evaluate(f"cardsOf('{name}')") for name in ["You", "The Skeptic"]]
     assert len(blues + golds) == count
     assert set(map(card, ["D3", "B3", "A1"])) <= set(blues)
     assert set(map(card, ["E3", "A3", "C5"])) <= set(golds)
@@ -114,7 +99,7 @@ def expect_the_board(count, step, has_verdicts=True):
         expect_readable(swatch, step)
         for face in faces:
             assert fills[face] == colors(swatch)[0], f"{step}: {face} isn't like {swatch}"
-            words = "sentence" if browser.evaluate(tab, f"isDrawn('{face} .sentence')") else "gist"
+            words = "sentence" if tab.evaluate(f"isDrawn('{face} .sentence')") else "gist"
             expect_readable(f"{face} .{words}", step)
             if has_verdicts:
                 expect_readable(f"{face} .stamp", step)
@@ -124,31 +109,33 @@ with open_browser() as browser:
     tab = browser.open_tab(HELPERS)
     for link, moves, count, looks in [
         (MOVE_19, 19, 18, [PEEK, HOLD_A_CARD, HINT]),
-        (LOST, 24, 22, [PEEK]),
+        (LOST_GAME, 24, 22, [PEEK]),
     ]:
-        browser.call("Page.navigate", tab, url=browser.address + link)
-        wait_for(f"#move-{moves}")
+        tab.visit(link)
+        tab.wait_for(f"#move-{moves}")
         for scheme, size in SCREENS:
             step = f"move {moves}, {scheme}, {size}"
-            set_screen(scheme, *size)
+            force_colors(scheme)
+            tab.set_screen(*size, scale=2)
             expect_the_board(count, step)
             for look in looks:
-                click(*look)
+                click_to_get(*look)
                 expect_the_board(count, f"{step}, after {look[0]}", has_verdicts=look != PEEK)
 
                 # Looking back and returning ends any of them.
-                click(".steps :nth-child(2)", ".headline.past")
-                click(".steps :last-child", ".headline:not(.past)")
+                click_to_get(button("Back"), ".headline.past")
+                click_to_get(button("Return to the game"), ".headline:not(.past)")
 
     # Stet's look lets a control that's chosen keep its own colors, so those have to suit too.
+    tab.set_screen(1280, 800, scale=2)
     for scheme in ["dark", "light"]:
-        set_screen(scheme, 1280, 800)
-        click("[role=tab]", ".coach")
+        force_colors(scheme)
+        click_to_get(button("Duel"), ".coach")
         take_picture()
         for part in ["b", ".ordinal"]:
             expect_readable(f"[aria-current=step] {part}", scheme)
-        click("[role=tab] + *", ".brief")
-        click(*HOLD_A_CARD)
+        click_to_get(button("Puzzles"), ".brief")
+        click_to_get(*HOLD_A_CARD)
         take_picture()
         for target in [".brief [aria-pressed=true]", ".slot[aria-pressed=true] .back"]:
             expect_readable(target, scheme)

@@ -4,9 +4,10 @@
 A page test skips all animations, so this needs a real tab. It doesn't watch the clock. Straight
 after a step it winds the page's animations forward, and notes what would be seen at each moment.
 """
-import json, time
+import json
 
-from browser import SAVE_KEY, open_browser
+from browser import FIRST_CARD, SAVE_KEY, button, open_browser, square
+from games import AFTER_FLIP, BEFORE_FLIP
 
 SAVE = {"mode": "puzzles", "puzzle": {"setup": {"puzzle": 4}}}
 
@@ -14,16 +15,10 @@ SAVE = {"mode": "puzzles", "puzzle": {"setup": {"puzzle": 4}}}
 CASCADE = ["B3", "C3", "D3", "E3", "B4", "D4", "B5"]
 LIARS = [name for name in CASCADE if name != "E3"]
 
-# Two friends' duel, just before and just after a flip of B3 that exposes three liars.
-BEFORE_FLIP = "#duel-000000050000261c243c2a3b19601a3725401d411f3dba0ce4z"
-AFTER_FLIP = "#duel-000000050000261c243c2a3b19601a3725401d411f0be28aaa68z"
-
 # A verdict with no delay still takes this many milliseconds to be stamped.
 AT_ONCE = 400
 
 HELPERS = f"localStorage['{SAVE_KEY}'] ??= JSON.stringify({json.dumps(SAVE)});" + """
-  const find = target => document.querySelector(target);
-
   const appearance = target => new Promise((done, fail) => {
     setTimeout(fail, 30000);
     const look = () => find(target) && done();
@@ -44,7 +39,7 @@ HELPERS = f"localStorage['{SAVE_KEY}'] ??= JSON.stringify({json.dumps(SAVE)});" 
   function film() {
     const animations = document.getAnimations().map(each => [each, each.currentTime]);
     const windTo = ms => animations.forEach(([each, start]) => each.currentTime = start + ms);
-    const cards = [...document.querySelectorAll(".square:has(.laid)")];
+    const cards = findAll(".square:has(.laid)");
     const name = card => card.querySelector(".name").textContent;
     const color = card => getComputedStyle(card.querySelector(".face")).backgroundColor;
 
@@ -74,26 +69,26 @@ HELPERS = f"localStorage['{SAVE_KEY}'] ??= JSON.stringify({json.dumps(SAVE)});" 
   }
 """
 
-FLIP_B3 = ["#square-11", ".flip-offer button"]
-LAY_E5 = [".slot:enabled", "body:has([data-forecast]) #square-24"]
-UNDO = ".commands button:nth-child(2)"
-BACK, FORWARD = ".steps :nth-child(2)", ".steps :nth-child(3)"
-IS_FLIPPED = ".board:has(#square-11 .lock):has(#square-24 .vacancy)"
-IS_AT_START = ".board:has(#square-11 .laid):not(:has(.lock))"
+B3, E5 = square("B3"), square("E5")
+FLIP_B3 = [B3, button("Flip B3")]
+IS_FLIPPED = f".board:has({B3} .lock):has({E5} .vacancy)"
+IS_AT_START = f".board:has({B3} .laid):not(:has(.lock))"
+
+
+def lay(name):
+    """What to click, to lay the first card there."""
+    return [FIRST_CARD, f"body:has([data-forecast]) {square(name)}"]
 
 
 def play(targets, outcome):
-    film = browser.evaluate(tab, f"play({json.dumps(targets)}, {json.dumps(outcome)})")
+    film = tab.evaluate(f"play({json.dumps(targets)}, {json.dumps(outcome)})")
     assert film, f"clicking {targets} didn't lead to {outcome}"
     return film
 
 
 def wait_for_a_new_page():
-    for _ in range(300):
-        if browser.evaluate(tab, "!window.isOld && !!document.querySelector('.board')"):
-            return browser.evaluate(tab, "window.isOld = true")
-        time.sleep(0.1)
-    raise TimeoutError("the page never loaded")
+    tab.wait_for_value("!window.isOld && !!find('.board')", True)
+    tab.evaluate("window.isOld = true")
 
 
 def is_one_by_one(moments):
@@ -119,41 +114,40 @@ def expect_quiet(step, film):
 
 with open_browser() as browser:
     tab = browser.open_tab(HELPERS)
-    screen = {"width": 1280, "height": 800, "deviceScaleFactor": 1, "mobile": False}
-    browser.call("Emulation.setDeviceMetricsOverride", tab, **screen)
+    tab.set_screen(1280, 800)
     wait_for_a_new_page()
     expect_the_cascade(play(FLIP_B3, IS_FLIPPED))
 
     # The cascade is still playing as this begins.
-    expect_quiet("Undo", play(LAY_E5 + [f"body:has(#square-24 .laid) {UNDO}"], IS_FLIPPED))
+    lay_and_undo = lay("E5") + [button("Undo", within=f"body:has({E5} .laid)")]
+    expect_quiet("Undo", play(lay_and_undo, IS_FLIPPED))
 
-    browser.call("Page.reload", tab)
+    tab.call("Page.reload")
     wait_for_a_new_page()
     expect_quiet("a reload", play([], IS_FLIPPED))
 
-    there_and_back = ["[role=tab]", "body:has(.welcome) [role=tab] + *"]
+    there_and_back = [button("Duel"), button("Puzzles", within="body:has(.welcome)")]
     expect_quiet("a change of mode", play(there_and_back, IS_FLIPPED))
-    expect_quiet("a second Undo", play([UNDO], IS_AT_START))
+    expect_quiet("a second Undo", play([button("Undo")], IS_AT_START))
     expect_the_cascade(play(FLIP_B3, IS_FLIPPED))
 
     # This cascade is still playing too.
-    expect_quiet("Back", play([BACK], IS_AT_START))
-    expect_quiet("Forward", play([FORWARD], IS_FLIPPED))
+    expect_quiet("Back", play([button("Back")], IS_AT_START))
+    expect_quiet("Forward", play([button("Forward")], IS_FLIPPED))
 
-    for link, outcome in [(BEFORE_FLIP, ".history li:nth-child(15)"), (AFTER_FLIP, "#square-11 .lock")]:
-        browser.evaluate(tab, f"location.hash = '{link}'")
+    for link, outcome in [(BEFORE_FLIP, "#move-15"), (AFTER_FLIP, f"{B3} .lock")]:
+        tab.evaluate(f"location.hash = '{link}'")
         expect_quiet("opening a link", play([], outcome))
 
     # On a phone the Flip button is far below the board, which has to be back for the first shout.
-    screen = {"width": 375, "height": 667, "deviceScaleFactor": 1, "mobile": True}
-    browser.call("Emulation.setDeviceMetricsOverride", tab, **screen)
-    play(["[role=tab] + *", "body:has(.brief) .commands > :last-child", FLIP_B3[0]], FLIP_B3[1])
-    browser.evaluate(tab, "scrollTo(0, document.body.scrollHeight)")
+    tab.set_screen(375, 667)
+    play([button("Puzzles"), button("Start over"), B3], FLIP_B3[1])
+    tab.evaluate("scrollTo(0, document.body.scrollHeight)")
     expect_the_cascade(play(FLIP_B3[1:], IS_FLIPPED))
 
     # A result grows into its place, and all of it has to be in sight once it has.
-    browser.evaluate(tab, "scrollTo(0, document.body.scrollHeight)")
-    play([".slot:enabled", "body:has([data-forecast]) #square-5"], ".headline.over")
+    tab.evaluate("scrollTo(0, document.body.scrollHeight)")
+    play(lay("A2"), ".headline.over")
     for part in [".headline", ".headline button", ".board"]:
-        browser.evaluate(tab, "document.getAnimations().forEach(each => each.finish())")
-        assert browser.evaluate(tab, f"isSeen(find('{part}'))"), f"{part} is out of sight"
+        tab.evaluate("document.getAnimations().forEach(each => each.finish())")
+        assert tab.evaluate(f"isSeen(find('{part}'))"), f"{part} is out of sight"

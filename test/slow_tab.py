@@ -4,9 +4,9 @@
 A busy tab goes on seeing the save as it last was. Thinking takes no time in a page test, so this
 needs two real tabs. It holds one still, just as it starts to think, and plays on in the other.
 """
-import json, sys, threading, time
+import json, threading, time
 
-from browser import SAVE_KEY, Site, open_browser
+from browser import FIRST_CARD, SAVE_KEY, Site, button, open_browser, square
 
 # Blue has laid D3, and the Skeptic has yet to answer.
 SAVE = {"duel": {"setup": {"duel": [5, "blue", "skeptic"]}, "moves": [{"lay": [0, 13]}]}}
@@ -28,10 +28,10 @@ SLOW_START = f"""
 
 # Each way to change the save: what to click, and how many cards are then on the board.
 DEEDS = {
-    "lay a card": ([".slot:enabled", "#square-0"], 4),
-    "undo": ([".commands > button:nth-last-child(2)"], 0),
-    "deal again": ([".commands > button:last-child", "dialog .primary"], 0),
-    "solve a puzzle": (["[role=tab] + *", "nav :nth-child(3)", ".slot", "#square-6"], 6),
+    "lay a card": ([FIRST_CARD, square("A1")], 4),
+    "undo": ([button("Undo")], 0),
+    "deal again": ([button("New game"), button("Deal")], 0),
+    "solve a puzzle": ([button("Puzzles"), button("Puzzle 3"), FIRST_CARD, square("B2")], 6),
 }
 
 is_held, is_released = threading.Event(), threading.Event()
@@ -46,15 +46,11 @@ class HoldingSite(Site):
 
 
 def wait_for_cards(tab, count):
-    for _ in range(300):
-        if browser.evaluate(tab, "document.querySelectorAll('.laid').length") == count:
-            return
-        time.sleep(0.1)
-    sys.exit(f"the board never had {count} cards")
+    tab.wait_for_value("findAll('.laid').length", count)
 
 
 def saved(tab):
-    return browser.evaluate(tab, f"localStorage.getItem('{SAVE_KEY}')")
+    return tab.evaluate(f"localStorage.getItem('{SAVE_KEY}')")
 
 
 def is_kept(clicks, cards):
@@ -66,7 +62,7 @@ def is_kept(clicks, cards):
     quick = browser.open_tab()
     wait_for_cards(quick, 2)
     for target in clicks:
-        browser.evaluate(quick, f"document.querySelector('{target}').click()")
+        quick.click(target)
     wait_for_cards(quick, cards)
     newest = saved(quick)
 
@@ -74,7 +70,7 @@ def is_kept(clicks, cards):
     time.sleep(3)
     saves = [saved(slow), saved(quick)]
     for tab in [slow, quick]:
-        browser.call("Page.close", tab)
+        tab.call("Page.close")
     return saves == [newest, newest]
 
 
