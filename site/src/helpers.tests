@@ -6,7 +6,7 @@ import ./rules/game { Move }
 import ./rules/link { link_to }
 import ./rules/opponent { Level }
 import ./rules/progress { Progress }
-import ./rules/record { Record }
+import ./rules/record { Record, Setup }
 import ./rules/squares { square_named }
 import ./state/scrolling { Ruler }
 
@@ -72,7 +72,8 @@ pub const lost_game = Record {
   ),
 }
 
-// The lost game's first 15 moves, played between two friends.
+// The same moves, made by two friends, and the link to the first 15 of them.
+pub const friends_game = Record { ..lost_game, setup: :duel(5, :blue, none) }
 pub const friends_link = "/#duel-000000050000261c243c2a3b19601a3725401d411f3dba0ce4z"
 
 // "2A3" lays the second card in the hand on A3, and "B3" flips B3.
@@ -83,6 +84,18 @@ pub fn moves_named(names: Str) -> List<Move> {
   })
 }
 
+// Each choice picks a move, until the game is over. A flip is listed before any lay.
+pub fn played_out(setup: Setup, choices: [u8]) -> Record {
+  var record = Record { setup }
+  for choice in choices {
+    moves = record.game().moves()
+    if moves.is_empty() { break }
+    record = record.after(moves[choice % moves.size])
+  }
+
+  record
+}
+
 pub fn open_game(duel: Record) -> BrowserTab { open_save(json.encode(Progress { duel })) }
 
 // A duel's link, without the site's name.
@@ -91,8 +104,15 @@ pub fn address_of(duel: Record) -> Text { "/#{link_to(duel) else panic("a duel h
 // A move in the list.
 pub fn move_numbered(number: Int) -> Text { css("#move-{number} .move") }
 
+pub fn move_count(tab: BrowserTab) -> Int { tab.count(css(".history li")) }
+
 pub fn play_from_here(tab: BrowserTab) {
   for target in ["Play from here", "Drop and play"] { tab.click(target) }
+}
+
+pub fn review(tab: BrowserTab) {
+  tab.click("Review the game")
+  wait(1s)
 }
 
 // The advice in words.

@@ -1,11 +1,10 @@
 import json
 import test_tabs { css, open_tab, wait }
 import ./helpers {
-  NoLayout, advice, flip, friends_link, hand_card, lay, lost_game, marked, open_game, open_puzzle,
-  open_save, save_key, scores, square,
+  NoLayout, advice, flip, friends_game, friends_link, hand_card, lay, lost_game, marked, open_game,
+  open_puzzle, open_save, save_key, scores, square,
 }
 import ./rules/progress { Progress }
-import ./rules/record { Record }
 import ./state/scrolling { Ruler }
 
 with test_tabs, Ruler = NoLayout {}
@@ -78,7 +77,7 @@ test "Hint is off on the opponent's turn and while looking back" {
 }
 
 test "between friends, a hint is for whoever is to play" {
-  tab = open_game(Record { setup: :duel(5, :blue, none), moves: lost_game.moves[..22] })
+  tab = open_game(friends_game.up_to(22))
   tab.click("Hint")
   expect advice(tab)[0].ends_with("on E5, which is worth 4.")
   expect tab.count(css(".gold .slot.advised")) == 1 and tab.count(css(".blue .slot.advised")) == 0

@@ -2,8 +2,8 @@
 import json
 import test_tabs { BrowserTab, css, open_blank_tab, open_tab, wait }
 import ./helpers {
-  address_of, flip, hand_card, lay, lost_game, move_numbered, open_duel, open_game, open_puzzle,
-  open_save, save_key, scores, square,
+  address_of, flip, friends_game, hand_card, lay, lost_game, move_count, move_numbered, open_duel,
+  open_game, open_puzzle, open_save, review, save_key, scores, square,
 }
 import ./rules/progress { Progress }
 import ./rules/puzzles { puzzles }
@@ -11,6 +11,16 @@ import ./rules/record { Record }
 import ./rules/squares { all_squares, square_name }
 
 with test_tabs
+
+// The page, loaded on a screen of that size, which is a phone's unless it has no touch.
+fn on_a_screen(save: Progress?, width: Int, height: Int, has_touch: Bool = true) -> BrowserTab {
+  tab = open_blank_tab()
+  if has_touch { tab.add_touch_screen() }
+  tab.resize(width, height)
+  if save is some(progress) { tab.store(:local, save_key, json.encode(progress)) }
+  tab.visit("/")
+  tab
+}
 
 fn top_of(tab: BrowserTab, target: Str) -> F64 { tab.bounding_box(target).y.round() }
 
@@ -186,11 +196,7 @@ test "the list follows the shown move on just those screens where it's beside th
 test "a review's marks are inside the list, and its advice is in sight with the board" {
   set_time_limit(120s)
   (width, height) = each((375, 667), (1280, 640))
-  tab = open_blank_tab()
-  if width < 1000 { tab.add_touch_screen() }
-  tab.resize(width, height)
-  tab.store(:local, save_key, json.encode(Progress { duel: lost_game }))
-  tab.visit("/")
+  tab = on_a_screen(Progress { duel: lost_game }, width, height, has_touch: width < 1000)
   for target in ["Review the game", "Move 7 cost 1"] {
     tab.click(target)
     wait(1s)
@@ -207,9 +213,7 @@ test "a review's marks are inside the list, and its advice is in sight with the 
 
 test "Copy link and its answer are in sight, cover no control, and move nothing" {
   set_time_limit(120s)
-  tab = open_blank_tab()
-  if each(true, false) { tab.add_touch_screen() }
-  tab.visit("/")
+  tab = on_a_screen(none, 320, 568, has_touch: each(true, false))
   for (width, height) in [(320, 568), (390, 800), (844, 390), (1061, 600), (1440, 900)] {
     tab.resize(width, height)
     before = top_of(tab, css(".board"))
@@ -257,11 +261,7 @@ test "a link that's pasted into a page that's scrolled down shows its board, or 
 
 test "choosing a mark on a phone keeps Play from here in sight, with the board and the advice" {
   set_time_limit(120s)
-  tab = open_blank_tab()
-  if each(true, false) { tab.add_touch_screen() }
-  tab.resize(390, 800)
-  tab.store(:local, save_key, json.encode(Progress { duel: lost_game }))
-  tab.visit("/")
+  tab = on_a_screen(Progress { duel: lost_game }, 390, 800, has_touch: each(true, false))
   for (target, heading) in [
     ("Review the game", "Move 19 of 24."), ("Move 13 cost 1", "Move 12 of 24."),
   ] {
@@ -283,8 +283,7 @@ test "choosing a mark on a phone keeps Play from here in sight, with the board a
 test "at a mark, the board comes first, then the advice, and then Play from here" {
   set_time_limit(120s)
   tab = open_game(lost_game)
-  tab.click("Review the game")
-  wait(1s)
+  review(tab)
   for height in 620..=780 by 20 {
     tab.resize(390, height)
     tab.click("Move 13 cost 1")
@@ -301,10 +300,7 @@ test "at a mark, the board comes first, then the advice, and then Play from here
 
 test "on a phone the board and the hand are both in sight, and a card is laid by two taps" {
   set_time_limit(120s)
-  tab = open_blank_tab()
-  tab.add_touch_screen()
-  tab.resize(375, 760)
-  tab.visit("/")
+  tab = on_a_screen(none, 375, 760)
   expect not tab.overflows_horizontally(css("html"))
   hand = tab.bounding_box(css(".own"))
   expect hand.y + hand.height <= 760.0
@@ -313,19 +309,10 @@ test "on a phone the board and the hand are both in sight, and a card is laid by
   expect scores(tab) == "1-0"
 }
 
-fn on_a_phone(save: Progress, width: Int, height: Int) -> BrowserTab {
-  tab = open_blank_tab()
-  tab.add_touch_screen()
-  tab.resize(width, height)
-  tab.store(:local, save_key, json.encode(save))
-  tab.visit("/")
-  tab
-}
-
 test "a hint brings the board into sight, and the advice too if they both fit" {
   set_time_limit(120s)
   (height, do_both_fit) = each((667, true), (520, false))
-  tab = on_a_phone(Progress { duel: lost_game.up_to(19) }, 375, height)
+  tab = on_a_screen(Progress { duel: lost_game.up_to(19) }, 375, height)
   scroll_page(tab, css(".board"), top_of(tab, css(".board")) - 500.0)
   expect not is_in_sight(tab, css(".board"), height)
   tab.tap("Hint")
@@ -344,7 +331,7 @@ fn reach_down_and_flip(tab: BrowserTab, name: Str, height: Int) {
 
 test "on a phone, a flip's shout is in sight with the board, the line above it and the hand" {
   set_time_limit(120s)
-  tab = on_a_phone(Progress { duel: lost_game.up_to(19) }, 375, 667)
+  tab = on_a_screen(Progress { duel: lost_game.up_to(19) }, 375, 667)
   reach_down_and_flip(tab, "A3", 667)
   news = css(".headline p", text: "You flipped A3: true.")
   for part in [square("A2", ".shout"), css(".board"), css(".headline"), news, css(".own")] {
@@ -358,7 +345,11 @@ test "on a phone, a flip's shout is in sight with the board, the line above it a
 test "on a phone, a puzzle's result and Next puzzle are in sight with the board" {
   set_time_limit(120s)
   (width, height) = each((375, 667), (390, 800))
-  tab = on_a_phone(Progress { mode: :puzzles, puzzle: Record { setup: :puzzle(4) } }, width, height)
+  tab = on_a_screen(
+    Progress { mode: :puzzles, puzzle: Record { setup: :puzzle(4) } },
+    width,
+    height,
+  )
   reach_down_and_flip(tab, "B3", height)
   for target in [hand_card(1), square("A2")] { tab.tap(target) }
   for part in [css(".board"), css(".headline strong", text: "You win, 2 to 1."), "Next puzzle"] {
@@ -410,7 +401,7 @@ test "however the page is scrolled, a move shows all that fits, and scrolls only
     (19, hand_card(1), square("A5"), "A5"),
     (23, hand_card(2), square("E5"), "E5"),
   )
-  tab = open_game(Record { setup: :duel(5, :blue, none), moves: lost_game.moves[..count] })
+  tab = open_game(friends_game.up_to(count))
   tab.resize(width, height)
   tab.set_frame_rate(4)
   for y in [-350.0, -20.0, 10.0, 50.0, 300.0] {
@@ -427,8 +418,8 @@ test "however the page is scrolled, a move shows all that fits, and scrolls only
 test "the page doesn't scroll for the opponent's move, or for one that's made in another tab" {
   set_time_limit(120s)
   is_opponents = each(true, false)
-  duel = if is_opponents { lost_game } else { Record { ..lost_game, setup: :duel(5, :blue, none) } }
-  tab = on_a_phone(Progress { duel: duel.up_to(14) }, 375, 667)
+  duel = if is_opponents { lost_game } else { friends_game }
+  tab = on_a_screen(Progress { duel: duel.up_to(14) }, 375, 667)
   lay(tab, 1, "B2")
   scroll_page(tab, square("C3"), 0.0)
   before = top_of(tab, css(".board"))
@@ -439,6 +430,6 @@ test "the page doesn't scroll for the opponent's move, or for one that's made in
   }
 
   wait(20s)
-  expect tab.count(css(".history li")) == 17
+  expect move_count(tab) == 17
   expect before < 0.0 and top_of(tab, css(".board")) == before
 }

@@ -2,9 +2,9 @@
 import json
 import test_tabs { BrowserTab, becomes_true, css, open_tab, wait }
 import ./helpers {
-  NoLayout, address_of, advice, flip, friends_link, hand_card, headline, lay, lost_game, marks,
-  move_numbered, notices, open_game, open_save, play_from_here, save_key, saved, scores, shouters,
-  square,
+  NoLayout, address_of, advice, flip, friends_game, friends_link, hand_card, headline, lay,
+  lost_game, marks, move_count, move_numbered, notices, open_game, open_save, play_from_here,
+  played_out, review, save_key, saved, scores, shouters, square,
 }
 import ./rules/progress { Mode, Progress }
 import ./rules/record { Record }
@@ -16,8 +16,6 @@ const link_notice = "That link couldn't be read. It may have been cut short."
 const puzzle_notice = "Your saved puzzle couldn't be read, so it has started afresh."
 
 fn open_link(duel: Record) -> BrowserTab { open_tab(address_of(duel), browser: "friend") }
-
-fn move_count(tab: BrowserTab) -> Int { tab.count(css(".history li")) }
 
 // Blue's and then Gold's.
 fn flips_left(tab: BrowserTab) -> List<Text> { tab.texts(css(".flips")).reversed() }
@@ -42,8 +40,7 @@ test "a link's duel can be played to its end, and reviewed from its start" {
   }
 
   expect scores(tab) == "4-8" and move_count(tab) == 24 and saved(tab).duel == lost_game
-  tab.click("Review the game")
-  wait(1s)
+  review(tab)
   expect marks(tab).reversed() == [
     "7. cost 1", "9. cost 1", "11. cost 1", "13. cost 1", "15. cost 1", "18. cost 1", "20. cost 2",
     "22. cost 2",
@@ -60,7 +57,7 @@ test "the opponent moves if a link opens on its turn" {
 }
 
 test "the page doesn't move in a link between friends" {
-  tab = open_link(Record { setup: :duel(5, :blue, none), moves: lost_game.moves[..15] })
+  tab = open_link(friends_game.up_to(15))
   wait(1m)
   expect scores(tab) == "6-6" and headline(tab).starts_with("Gold's turn.")
   tab.click("Hint")
@@ -198,7 +195,7 @@ test "a link asks just when the saved duel would lose a move, and says if that's
     (lost_game.up_to(19), []),
     (lost_game.up_to(21), [question]),
     (lost_game, [finished_question]),
-    (Record { setup: :duel(5, :blue, none), moves: lost_game.moves[..2] }, [question]),
+    (friends_game.up_to(2), [question]),
   )
   tab = open_game(own)
   tab.visit(address_of(lost_game.up_to(19)))
@@ -217,8 +214,7 @@ test "the question stops calling a duel under way once the opponent has finished
 test "checking a link to an earlier move doesn't cost a finished duel its end, or its review" {
   set_time_limit(120s)
   tab = open_game(lost_game)
-  tab.click("Review the game")
-  wait(1s)
+  review(tab)
   tab.visit("/#duel-000000050002261c243c2a3b19601a3725401d411f0b491b2f57624b35z")
   expect move_count(tab) == 24
   expect tab.texts(css("dialog p")) == [finished_question]
@@ -289,11 +285,9 @@ test "two tabs that open one link make the opponent's turn just once" {
 
 test "the longest link opens and can be reviewed, though its opponent never played so badly" {
   set_time_limit(120s)
-  var duel = Record { setup: :duel(0xffff_ffff, :gold, some(:inquisitor)) }
-  while duel.game().moves().first() is some(move) { duel = duel.after(move) }
+  duel = played_out(:duel(0xffff_ffff, :gold, some(:inquisitor)), [0; 30])
   tab = open_link(duel)
   expect move_count(tab) == 26 and saved(tab).duel == duel
-  tab.click("Review the game")
-  wait(1s)
+  review(tab)
   expect not marks(tab).is_empty() and tab.is_visible("Play from here")
 }

@@ -1,9 +1,10 @@
 // Reviewing a duel, on the page.
 import json
-import test_tabs { BrowserTab, becomes_true, css, open_tab, wait }
+import test_tabs { BrowserTab, becomes_true, css, wait }
 import ./helpers {
-  NoLayout, address_of, advice, flip, headline, lay, lost_game, marked, marks, move_numbered,
-  moves_named, open_game, open_puzzle, play_a_round, play_from_here, save_key, scores, square,
+  NoLayout, address_of, advice, flip, friends_game, headline, lay, lost_game, marked, marks,
+  move_numbered, moves_named, open_game, open_puzzle, play_a_round, play_from_here, review,
+  save_key, scores, square,
 }
 import ./rules/progress { Progress }
 import ./rules/record { Record }
@@ -15,11 +16,6 @@ const blues_marks: List<Text> = [
   "22. cost 2", "20. cost 2", "18. cost 1", "15. cost 1", "13. cost 1", "11. cost 1", "9. cost 1",
   "7. cost 1",
 ]
-
-fn review(tab: BrowserTab) {
-  tab.click("Review the game")
-  wait(1s)
-}
 
 fn lesson(tab: BrowserTab) -> List<Text> { tab.texts(css(".coach h2, .coach p")) }
 
@@ -70,7 +66,7 @@ test "playing on from a mark clears them all, and a turn that's played as advise
 
 test "between friends, both players' turns are marked" {
   set_time_limit(120s)
-  tab = open_game(Record { setup: :duel(5, :blue, none), moves: lost_game.moves[..22] })
+  tab = open_game(friends_game.up_to(22))
   lay(tab, 2, "E5")
   expect scores(tab) == "5-8"
   review(tab)
@@ -84,8 +80,8 @@ test "between friends, both players' turns are marked" {
 
 test "a turn with a flip has one mark, which leads to the position before the flip" {
   set_time_limit(120s)
-  moves = lost_game.moves[..22] + moves_named("D1 1E5")
-  tab = open_game(Record { setup: :duel(5, :blue, none), moves })
+  moves = friends_game.moves[..22] + moves_named("D1 1E5")
+  tab = open_game(Record { ..friends_game, moves })
   review(tab)
   expect marks(tab)[0].starts_with("24.") and marks(tab)[1..] == blues_marks
   tab.click(css("#move-24 .cost"))

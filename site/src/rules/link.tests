@@ -1,19 +1,7 @@
-import ../helpers { lost_game }
+import ../helpers { lost_game, played_out }
 import ./cards { Player }
 
 fn written(duel: Record) -> Text { link_to(duel) else panic("a duel has a link") }
-
-// Each choice picks a move, until the game is over.
-fn played(setup: Setup, choices: [u8]) -> Record {
-  var duel = Record { setup }
-  for choice in choices {
-    moves = duel.game().moves()
-    if moves.is_empty() { break }
-    duel = duel.after(moves[choice % moves.size])
-  }
-
-  duel
-}
 
 // These bytes with a good checksum, as someone who knows the format might write them.
 fn forged(bytes: [u8]) -> Text {
@@ -40,13 +28,13 @@ test "every position of a duel reads back from its link" (
   choices: [u8; 26],
   count: u8,
 ) {
-  duel = played(:duel(seed, opener, rival), choices[..count % 27])
+  duel = played_out(:duel(seed, opener, rival), choices[..count % 27])
   expect read_link(written(duel)) == duel
 }
 
 test "the longest duel's link fits in 100 characters, with its #" {
   // A flip is listed before any lay, so all four are used.
-  duel = played(:duel(0xffff_ffff, :gold, Level.inquisitor), [0; 30])
+  duel = played_out(:duel(0xffff_ffff, :gold, Level.inquisitor), [0; 30])
   expect duel.moves.size == 26 and written(duel).size < 100 and read_link(written(duel)) == duel
 }
 

@@ -1,4 +1,5 @@
 import json
+import ../helpers { played_out }
 
 const fresh = Record { setup: :duel(1, :blue, Level.skeptic) }
 
@@ -12,12 +13,7 @@ test "a record reads back, unless one of its moves is against the rules" {
 }
 
 test "the changes in a game's events add up to its score" (choices: [u8; 22], player: Player) {
-  var record = fresh
-  for choice in choices {
-    moves = record.game().moves()
-    record = record.after(moves[choice % moves.size])
-  }
-
+  record = played_out(fresh.setup, choices)
   own = record.events().flat_map(event => event.changes).filter(change => change.owner == player)
   gained = own.sum(change => Int(change.to == :truthful) - Int(change.from == :truthful))
   expect gained == record.game().board.score(player)
@@ -29,26 +25,19 @@ test "Undo goes back to a person's last move, and never further" (
   rival: Level?,
   choices: [u8; 12],
 ) {
-  var record = Record { setup: :duel(seed, opener, rival) }
+  record = played_out(:duel(seed, opener, rival), choices)
   var last_chance: Record? = none
-  for choice in choices {
-    game = record.game()
-    if game.player == :blue or rival is none { last_chance = record }
-    moves = game.moves()
-    record = record.after(moves[choice % moves.size])
-    expect record.taken_back() == last_chance
+  for count in 0..choices.size {
+    before = record.up_to(count)
+    if before.game().player == :blue or rival is none { last_chance = before }
+    expect record.up_to(count + 1).taken_back() == last_chance
   }
 }
 
 test "a game has passed each of its earlier positions, and no other" (choices: [u8; 8]) {
-  var record = fresh, earlier = List<Record>()
-  for choice in choices {
-    earlier.push(record)
-    moves = record.game().moves()
-    record = record.after(moves[choice % moves.size])
-  }
-
-  for count, past in earlier {
+  record = played_out(fresh.setup, choices)
+  for count in 0..choices.size {
+    past = played_out(fresh.setup, choices[..count])
     expect record.up_to(count) == past and record.has_passed(past) and not past.has_passed(record)
   }
 

@@ -1,4 +1,4 @@
-import ../helpers { lost_game, moves_named }
+import ../helpers { friends_game, lost_game, moves_named }
 import ./advice { random_duel, worth_by_model }
 import ./squares { square_named }
 
@@ -22,7 +22,7 @@ test "the lost game's costs, of which the earlier of the two largest is the cost
 
 test "between friends, both players' turns are reviewed" {
   set_time_limit(120s)
-  duel = Record { setup: :duel(5, :blue, none), moves: lost_game.moves[..22] + moves_named("1E5") }
+  duel = Record { ..friends_game, moves: friends_game.moves[..22] + moves_named("1E5") }
   expect turns_to_review(duel).size == 22
   expect costs(marks_in(duel)) == blues_costs + [(23, 1)]
   expect review_turn(duel, 23)

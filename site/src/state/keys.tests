@@ -1,7 +1,9 @@
 // Keys that are held down.
 import json
 import test_tabs { BrowserTab }
-import ../helpers { headline, lost_game, moves_named, open_game, open_save, saved, square }
+import ../helpers {
+  friends_game, headline, lost_game, moves_named, open_game, open_save, saved, square,
+}
 import ../rules/progress { Progress }
 import ../rules/record { Record }
 
@@ -38,7 +40,7 @@ test "whichever key makes an Undo, and however long it's held, each press makes 
   // A save, and how many moves are left after one Undo and after two.
   (save, counts) = each(
     (Progress { duel: lost_game }, [21, 19]),
-    (Progress { duel: Record { ..lost_game, setup: :duel(5, :blue, none) } }, [23, 22]),
+    (Progress { duel: friends_game }, [23, 22]),
     (Progress { mode: :puzzles, puzzle }, [3, 2]),
   )
   (target, chord) = each(

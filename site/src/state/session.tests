@@ -1,9 +1,9 @@
 import json
-import random { Rng }
+import random
 import test_tabs { css, open_blank_tab, open_tab, wait }
 import ../helpers {
-  NoLayout, hand_card, lay, open_duel, open_save, play_a_round, save_key, saved, scores, square,
-  unreadable_parts,
+  NoLayout, hand_card, lay, open_duel, open_save, play_a_round, played_out, save_key, saved, scores,
+  square, unreadable_parts,
 }
 import ../rules/opponent { choose }
 import ../rules/progress { Part, Progress }
@@ -126,18 +126,6 @@ test "whichever parts of a save can't be read, only those start afresh" (
   }
 }
 
-// A game after that many moves at random, or fewer if it's over first.
-fn played_out(start: Setup, count: Int, edit rng: Rng) -> Record {
-  var past = Record { setup: start }
-  for _ in 0..count {
-    moves = past.game().moves()
-    if moves.is_empty() { break }
-    past = past.after(moves[rng.below(moves.size)])
-  }
-
-  past
-}
-
 // What can be clicked without playing or starting a game.
 fn ways_to_look() -> List<List<Text>> {
   [
@@ -159,9 +147,10 @@ test "no way of looking at a game loses a move or a solved puzzle" {
   set_time_limit(120s)
   (index, count) = (each(0..puzzles.size), each(1, 30))
   var rng = random.new(index), looks = ways_to_look()
+  choices = List.filled_by(count, _ => u8(rng.below(256)))
   before = Progress {
-    duel: played_out(:duel(7, :blue, none), count, edit rng),
-    puzzle: played_out(:puzzle(index), count, edit rng),
+    duel: played_out(:duel(7, :blue, none), choices),
+    puzzle: played_out(:puzzle(index), choices),
     solved: [3, 0],
   }
 

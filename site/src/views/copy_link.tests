@@ -1,8 +1,8 @@
 import json
 import test_tabs { BrowserTab, css, open_tab, wait }
 import ../helpers {
-  NoLayout, address_of, flip, hand_card, headline, lay, lost_game, marks, move_numbered, open_game,
-  open_puzzle, open_save, play_a_round, play_from_here, save_key, saved, scores, square,
+  NoLayout, address_of, flip, headline, lay, lost_game, marks, move_count, move_numbered, open_game,
+  open_puzzle, open_save, play_from_here, review, save_key, saved, scores, square,
 }
 import ../rules/progress { Progress }
 import ../rules/puzzles { puzzles }
@@ -50,13 +50,13 @@ test "a link from the middle of a turn lets its card be laid, but no other be fl
   play_from_here(tab)
   flip(tab, "E3")
   friend = send(tab)
-  expect scores(friend) == "3-6" and friend.count(css(".history li")) == 20
+  expect scores(friend) == "3-6" and move_count(friend) == 20
   expect friend.texts(css(".flips")) == ["1 flip left", "1 flip left"]
   expect headline(friend).starts_with("Your turn.")
   friend.click(square("D1"))
   expect friend.is_visible(css(".flip-offer")) and not friend.is_visible("Flip D1")
   lay(friend, 1, "A5")
-  expect friend.count(css(".history li")) == 21
+  expect move_count(friend) == 21
 }
 
 test "a link from the start has the stones, the first hand and no moves" {
@@ -70,8 +70,7 @@ test "a link from the start has the stones, the first hand and no moves" {
 test "a link from the end offers a review, and has no marks or puzzles in it" {
   set_time_limit(120s)
   tab = open_save(json.encode(Progress { duel: lost_game, solved: [1, 2] }))
-  tab.click("Review the game")
-  wait(1s)
+  review(tab)
   tab.click("Return to the game")
   friend = send(tab)
   expect marks(tab).size == 8 and marks(friend) == []

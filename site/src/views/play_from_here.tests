@@ -1,8 +1,8 @@
 import json
 import test_tabs { BrowserTab, becomes_true, css, open_tab, wait }
 import ../helpers {
-  NoLayout, flip, headline, lay, lost_game, move_numbered, open_game, open_puzzle, play_from_here,
-  save_key, scores, shouters,
+  NoLayout, flip, headline, lay, lost_game, move_count, move_numbered, open_game, open_puzzle,
+  play_from_here, save_key, scores, shouters,
 }
 import ../rules/progress { Progress }
 import ../state/scrolling { Ruler }
@@ -10,7 +10,6 @@ import ../state/scrolling { Ruler }
 with test_tabs, Ruler = NoLayout {}
 
 fn question(tab: BrowserTab) -> List<Text> { tab.texts(css("dialog p")) }
-fn move_count(tab: BrowserTab) -> Int { tab.count(css(".history li")) }
 
 test "it asks first, and drops just the later moves if that's agreed" {
   tab = open_game(lost_game)

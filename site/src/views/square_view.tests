@@ -2,11 +2,10 @@
 // test/shouts.py checks how a cascade looks.
 import test_tabs { BrowserTab, becomes_true, css, open_tab, wait }
 import ../helpers {
-  NoLayout, flip, hand_card, lay, lost_game, move_numbered, open_duel, open_game, open_puzzle,
-  shouters, square,
+  NoLayout, flip, friends_game, hand_card, lay, lost_game, move_numbered, open_duel, open_game,
+  open_puzzle, shouters, square,
 }
 import ../rules/opponent { Level }
-import ../rules/record { Record }
 import ../state/scrolling { Ruler }
 
 with test_tabs, Ruler = NoLayout {}
@@ -167,7 +166,7 @@ test "however the board is looked at, each card is read just as it's drawn" {
   set_time_limit(120s)
   tab = match each("opponent", "friends", "past", "puzzle") {
     "opponent" => open_game(lost_game.up_to(19))
-    "friends" => open_game(Record { setup: :duel(5, :blue, none), moves: lost_game.moves[..17] })
+    "friends" => open_game(friends_game.up_to(17))
     "past" => {
       past = open_game(lost_game)
       past.click(move_numbered(15))
