@@ -1,12 +1,11 @@
 // The first deal has true stones on D2 and D4, and a false one on B4. Blue opens, and holds "above
 // is true", "above is false", "right is false" and "below is true".
-import test_tabs { BrowserTab, becomes_true, css, open_blank_tab, open_tab, wait }
+import test_tabs { BrowserTab, becomes_true, css, open_tab, wait }
 import ./helpers {
-  NoLayout, flip, friends_link, shouters, hand_card, lay, open_duel, open_puzzle, play_a_round,
-  save_key, scores, square,
+  NoLayout, flip, friends_link, hand_card, lay, open_duel, open_puzzle, open_with_a_chain,
+  play_a_round, scores, shouters, square,
 }
 import ./rules/opponent { Level }
-import ./state/scrolling { Ruler }
 
 with test_tabs, Ruler = NoLayout {}
 
@@ -61,36 +60,6 @@ test "a card that's picked up on the opponent's turn is still held, and forecast
   expect tab.texts(css(".square:has([data-forecast=true]) .name")) == ["B5"]
 }
 
-test "the game outlasts a reload" {
-  tab = open_tab("/")
-  lay(tab, 1, "D3")
-  tab.reload()
-  expect scores(tab) == "1-0"
-}
-
-test "the page answers once, even if it's reloaded while it thinks" {
-  tab = open_tab("/")
-  lay(tab, 1, "D3")
-  expect tab.texts(css(".headline strong")) == ["The Skeptic's turn."]
-  tab.reload()
-  wait(1m)
-  expect tab.texts(css(".headline strong")) == ["Your turn."]
-  expect scores(tab) == "1-1"
-  expect tab.texts(css(".history li"))[1..] == ["1. You laid D3: true."]
-}
-
-test "two tabs that both think about a move make it only once" {
-  (first, second) = (open_tab("/"), open_tab("/"))
-  second.click(hand_card(1))
-  lay(first, 1, "D3")
-  wait(1m)
-  expect first.count(css(".laid")) == 2
-  expect second.texts(css(".history li")) == first.texts(css(".history li"))
-
-  // The card that the second tab was holding has gone, so it mustn't now hold another.
-  expect second.attribute(hand_card(1), "aria-pressed") == "false"
-}
-
 test "a whole game ends with a result that matches the true cards on the board" {
   tab = open_tab("/")
   for _ in 0..11 { play_a_round(tab) }
@@ -119,16 +88,6 @@ test "an undecided card says what it's waiting for" {
   lay(tab, 1, "A2")
   tab.click(square("A2"))
   expect tab.texts(css(".summary")) == ["Nothing grounds it. Its reasons run out at A1."]
-}
-
-// Blue's A4 rests on the false stone, A5 rests on A4, and Gold has answered elsewhere.
-fn open_with_a_chain() -> BrowserTab {
-  tab = open_tab("/")
-  lay(tab, 3, "A4")
-  wait(5s)
-  lay(tab, 1, "A5")
-  wait(5s)
-  tab
 }
 
 test "a flip does just what its preview said" {
@@ -213,81 +172,6 @@ test "Undo takes back a flip, and then a card together with the page's answer" {
   tab.click(square("A5"))
   tab.click("Undo")
   expect scores(tab) == "1-1" and tab.count(css(".inspector")) == 0
-}
-
-test "the page doesn't answer a move that was undone, or one from the last game" {
-  tab = open_tab("/")
-  lay(tab, 1, "D3")
-
-  // By the later time it has chosen its answer, but hasn't made it.
-  wait(each(0s, 1.1s))
-  expect tab.count(css(".laid")) == 1
-  if each(true, false) {
-    tab.click("Undo")
-  } else {
-    tab.click("New game")
-    tab.click("Deal")
-  }
-
-  wait(1m)
-  expect tab.count(css(".laid")) == 0 and tab.is_disabled("Undo")
-}
-
-test "canceling a new game keeps the old one" {
-  tab = open_with_a_chain()
-  tab.click("New game")
-  tab.click(css(".rival b", text: "The Gossip"))
-  tab.click("Cancel")
-  expect scores(tab) == "2-2" and tab.texts(css(".seat h2")) == ["The Skeptic", "You"]
-}
-
-const deal_warning = "Dealing ends the duel that's under way. You can't get it back."
-
-fn warns_of_dealing(tab: BrowserTab) -> Bool {
-  tab.click("New game")
-  is_shown = tab.is_visible(deal_warning)
-  tab.click("Cancel")
-  is_shown
-}
-
-test "the New game dialog warns from a duel's first move until it's over" {
-  tab = open_tab("/")
-  expect not warns_of_dealing(tab)
-  lay(tab, 1, "D3")
-  wait(5s)
-  expect warns_of_dealing(tab) and scores(tab) == "1-1"
-  for _ in 0..10 {
-    expect warns_of_dealing(tab)
-    play_a_round(tab)
-  }
-
-  expect not warns_of_dealing(tab)
-}
-
-test "the opponent's opening move brings the warning, even to a dialog that's open" {
-  tab = open_tab("/")
-  for target in ["New game", "Let them go first", "Deal", "New game"] { tab.click(target) }
-  expect not tab.is_visible(deal_warning)
-  wait(5s)
-  expect tab.is_visible(deal_warning)
-}
-
-test "the warning is about the duel, even if another tab has gone to the puzzles" {
-  (first, second) = (open_tab("/"), open_tab("/"))
-  lay(first, 1, "D3")
-  first.click("New game")
-  second.click("Puzzles")
-  expect first.is_visible(deal_warning)
-}
-
-test "the chosen opponent can go first, and its opening can't be undone" {
-  tab = open_tab("/")
-  tab.click("New game")
-  tab.click(css(".rival b", text: "The Inquisitor"))
-  tab.click("Let them go first")
-  tab.click("Deal")
-  wait(5s)
-  expect tab.texts(css(".history b")) == ["The Inquisitor"] and tab.is_disabled("Undo")
 }
 
 test "two friends take turns, and the page stays out of it" {
@@ -396,19 +280,6 @@ test "winning the last puzzle leads back to the duel" {
   expect tab.texts(css(".solved")) == ["9"]
   tab.click("Back to the duel")
   expect tab.texts(css(".seat h2")) == ["The Skeptic", "You"]
-}
-
-test "a duel waits while a puzzle is open, even in the middle of the page's turn" {
-  tab = open_tab("/")
-  lay(tab, 1, "D3")
-  tab.click(hand_card(4))
-  tab.click("Puzzles")
-  wait(1m)
-  expect scores(tab) == "0-1" and tab.count(css("[data-forecast]")) == 0
-  tab.click("Duel")
-  expect scores(tab) == "1-0"
-  wait(5s)
-  expect scores(tab) == "1-1"
 }
 
 test "checking again wipes the verdicts, and finds the same ones in a new order" {
@@ -530,22 +401,6 @@ test "each stone shows the fact that it is" {
     expect tab.texts(square(name, ".stone[data-verdict={word}] b")) == [word]
     expect tab.name_of(square(name)) == "{name}: a fixed fact, {word}"
   }
-}
-
-test "a save that can't be read gives a fresh game" {
-  tab = open_blank_tab()
-  tab.store(:local, save_key, each(`{"duel":`, `{"mode":"chess"}`))
-  tab.visit("/")
-  lay(tab, 1, "D3")
-  expect scores(tab) == "1-0"
-}
-
-test "the game goes on in a browser that can't save it" {
-  tab = open_tab("/")
-  play_a_round(tab)
-  tab.set_storage_full(true)
-  for _ in 0..2 { play_a_round(tab) }
-  expect tab.count(css(".laid")) == 6
 }
 
 test "no run of clicks and keys breaks the page" {

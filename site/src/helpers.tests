@@ -12,17 +12,6 @@ import ./state/scrolling { Ruler }
 
 pub const save_key = "cards-that-call-liar"
 
-// What a change to the game, a newer version of the page or plain damage might leave in a save.
-pub const unreadable_parts: List<Text> = [
-  `{"setup":{"puzzle":0},"moves":[{"flip":0}]}`,
-  `{"setup":{"puzzle":99},"moves":[]}`,
-  `{"setup":{"duel":[5,"blue","oracle"]},"moves":[]}`,
-  `"chess"`,
-  `["one"]`,
-  `7`,
-  `null`,
-]
-
 // For tests that aren't about the layout, which run much faster in the simulated browser.
 pub data NoLayout {}
 
@@ -136,6 +125,16 @@ pub fn marks(tab: BrowserTab) -> List<Text> {
 pub fn saved(tab: BrowserTab) -> Progress {
   text = tab.stored(:local, save_key) else panic("nothing was saved")
   json.try_decode<Progress>(text) else panic("the save can't be read")
+}
+
+// Blue's A4 rests on the false stone, A5 rests on A4, and Gold has answered elsewhere.
+pub fn open_with_a_chain() -> BrowserTab {
+  tab = open_tab("/")
+  lay(tab, 3, "A4")
+  wait(5s)
+  lay(tab, 1, "A5")
+  wait(5s)
+  tab
 }
 
 pub fn open_puzzle(number: Int) -> BrowserTab {

@@ -4,9 +4,10 @@ import random
 import test_tabs { BrowserTab, css, open_tab, wait }
 import ./helpers {
   NoLayout, flip, hand_card, headline, lay, lost_game, move_numbered, open_duel, open_game,
-  open_puzzle, save_key, scores, shouters, square,
+  open_puzzle, open_save, played_out, save_key, saved, scores, shouters, square,
 }
 import ./rules/progress { Progress }
+import ./rules/puzzles { puzzles }
 import ./rules/record { Record }
 import ./rules/squares { square_name }
 import ./state/scrolling { Ruler }
@@ -214,4 +215,43 @@ test "a puzzle can be looked back through, and Start over returns to the present
   expect scores(tab) == "1-1" and tab.count(css(".slot")) == 1
   tab.click("Start over")
   expect scores(tab) == "1-6" and tab.count(css(".slot:enabled")) == 1
+}
+
+// What can be clicked without playing or starting a game.
+fn ways_to_look() -> List<List<Text>> {
+  [
+    ["Duel"],
+    ["Puzzles"],
+    ["Puzzles", css(".brief [aria-pressed=true]")],
+    [square("B2"), square("C3")],
+    [hand_card(1)],
+    ["Peek at backs"],
+    ["Check again"],
+    ["Start", "Forward", "Back", "Return to the game"],
+    ["Start", "Play from here", "Cancel", "Return to the game"],
+    ["Rules", "Back to the table"],
+    ["Duel", "New game", "Cancel"],
+  ]
+}
+
+test "no way of looking at a game loses a move or a solved puzzle" {
+  set_time_limit(120s)
+  (index, count) = (each(0..puzzles.size), each(1, 30))
+  var rng = random.new(index), looks = ways_to_look()
+  choices = List.filled_by(count, _ => u8(rng.below(256)))
+  before = Progress {
+    duel: played_out(:duel(7, :blue, none), choices),
+    puzzle: played_out(:puzzle(index), choices),
+    solved: [3, 0],
+  }
+
+  tab = open_save(json.encode(before))
+  rng.shuffle(edit looks)
+  for targets in looks {
+    // A finished game has no hand.
+    if targets == [hand_card(1)] and saved(tab).current().game().is_over() { continue }
+    for target in targets { tab.click(target) }
+    if rng.below(4) == 0 { tab.reload() } else { tab.press("escape") }
+    expect Progress { ..saved(tab), mode: :duel } == before
+  }
 }

@@ -1,11 +1,25 @@
-// The notice that part of a save couldn't be read.
+// Saves that can't be read: what's kept, what starts afresh, and the notice that says so.
+import json
 import test_tabs { BrowserTab, css, open_tab, wait }
 import ./helpers {
-  NoLayout, flip, hand_card, lay, notices, open_save, save_key, scores, square, unreadable_parts,
+  NoLayout, flip, hand_card, lay, notices, open_save, save_key, saved, scores, square,
 }
+import ./rules/progress { Mode, Part, Progress }
+import ./rules/record { Record }
 import ./state/scrolling { Ruler }
 
 with test_tabs, Ruler = NoLayout {}
+
+// What a change to the game, a newer version of the page or plain damage might leave in a save.
+const unreadable_parts: List<Text> = [
+  `{"setup":{"puzzle":0},"moves":[{"flip":0}]}`,
+  `{"setup":{"puzzle":99},"moves":[]}`,
+  `{"setup":{"duel":[5,"blue","oracle"]},"moves":[]}`,
+  `"chess"`,
+  `["one"]`,
+  `7`,
+  `null`,
+]
 
 // The duel's one move is onto a stone.
 const bad_duel =
@@ -13,6 +27,56 @@ const bad_duel =
 
 const duel_notice = "Your saved duel couldn't be read, so it has started afresh."
 const whole_notice = "Your saved duel, puzzle and list of solved puzzles couldn't be read, so they have started afresh."
+
+test "a save that can't be read gives a fresh game" {
+  tab = open_save(each(`{"duel":`, `{"mode":"chess"}`))
+  lay(tab, 1, "D3")
+  expect scores(tab) == "1-0"
+}
+
+test "a saved puzzle that no longer replays doesn't cost the duel, or the solved puzzles" {
+  duel = `{"setup":{"duel":[5,"blue","skeptic"]},"moves":[{"lay":[0,13]},{"lay":[0,3]}]}`
+  card_on_a_stone = `{"setup":{"puzzle":0},"moves":[{"lay":[0,7]}]}`
+  tab = open_save(`{"duel":` + duel + `,"puzzle":` + card_on_a_stone + `,"solved":[1,2]}`)
+  expect scores(tab) == "1-1"
+  tab.click("Puzzles")
+  tab.reload()
+  expect tab.texts(css(".solved")) == ["2", "3"] and tab.is_disabled("Undo")
+}
+
+test "whichever parts of a save can't be read, only those start afresh" (
+  is_spoiled: [Bool; 4],
+  choices: [u8; 4],
+) {
+  duel = Record { setup: :duel(7, :gold, none), moves: [:lay(0, 0), :flip(0)] }
+  puzzle = Record { setup: :puzzle(8), moves: [:lay(1, 0)] }
+  parts = [
+    ("mode", json.encode(Mode.puzzles)),
+    ("duel", json.encode(duel)),
+    ("puzzle", json.encode(puzzle)),
+    ("solved", "[3,0]"),
+  ]
+
+  var members = List<Text>()
+  for at, (name, good) in parts {
+    bad = unreadable_parts[choices[at] % unreadable_parts.size]
+    members.push("\"{name}\":{if is_spoiled[at] { bad } else { good }}")
+  }
+
+  tab = open_save("\{{members.join(",")}}")
+  expect tab.is_visible("New game") == is_spoiled[0]
+
+  // Changing the mode saves all that the page has kept.
+  for mode in ["Duel", "Puzzles"] { tab.click(mode) }
+  fresh = Progress {}
+  expect saved(tab) == Progress {
+    mode: :puzzles,
+    duel: if is_spoiled[1] { fresh.duel } else { duel },
+    puzzle: if is_spoiled[2] { fresh.puzzle } else { puzzle },
+    solved: if is_spoiled[3] { [] } else { [3, 0] },
+    lost: Part.all.filter(part => is_spoiled[Int(part) + 1]),
+  }
+}
 
 test "a duel that can't be read is named until a card is laid, and the solved puzzles are kept" {
   tab = open_save(bad_duel)
