@@ -1,4 +1,7 @@
-// Steps that the page's tests share.
+// Steps that the tests share.
+//
+// The first deal has true stones on D2 and D4, and a false one on B4. Blue opens, and holds "above
+// is true", "above is false", "right is false" and "below is true".
 import json
 import test_tabs { BrowserTab, css, open_blank_tab, open_tab, wait }
 import ./rules/framing { Span }
