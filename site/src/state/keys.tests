@@ -1,13 +1,44 @@
-// Keys that are held down.
 import json
-import test_tabs { BrowserTab }
+import test_tabs { BrowserTab, css, open_tab }
 import ../helpers {
-  friends_game, headline, lost_game, moves_named, open_game, open_save, saved, square,
+  NoLayout, friends_game, headline, lost_game, moves_named, open_game, open_puzzle, open_save,
+  open_with_a_chain, saved, scores, square,
 }
 import ../rules/progress { Progress }
 import ../rules/record { Record }
+import ./scrolling { Ruler }
 
-with test_tabs
+with test_tabs, Ruler = NoLayout {}
+
+test "a turn can be played, and undone, from the keyboard" {
+  tab = open_puzzle(3)
+  tab.focus(square("A1"))
+  for key in ["up", "2", "1", "right", "down"] { tab.press(key) }
+  expect tab.texts(css(".square:has(.omen) .name")) == ["B1", "C2", "D2"]
+  expect tab.texts(css(".phantom .sentence, .phantom .stamp"))
+    == ["The card on my left is true", "false"]
+  tab.press("enter")
+  expect scores(tab) == "3-2"
+  tab.press("ctrl+z")
+  expect scores(tab) == "0-2"
+}
+
+test "each arrow key moves one square its own way" {
+  (key, name) = each(("up", "C2"), ("right", "D3"), ("down", "C4"), ("left", "B3"))
+  tab = open_tab("/")
+  tab.focus(square("C3"))
+  tab.press(key)
+  expect tab.is_focused(square(name))
+}
+
+test "keys that are pressed while the rules are open don't reach the game" {
+  tab = open_with_a_chain()
+  tab.click("Rules")
+  expect tab.is_visible("Back to the table")
+  tab.press("ctrl+z")
+  tab.press("escape")
+  expect not tab.is_visible("Back to the table") and scores(tab) == "2-2"
+}
 
 // One press of keys such as "ctrl+z", held for so long that the last of them repeats.
 fn hold(tab: BrowserTab, chord: Str, repeats: Int) {

@@ -1,11 +1,42 @@
-import test_tabs { css }
-import ../helpers { NoLayout, flip, open_puzzle, scores, square }
+import test_tabs { css, open_tab }
+import ../helpers { NoLayout, flip, lay, open_puzzle, scores, square }
 import ../rules/puzzles { puzzles }
 import ../rules/reasons { chain }
 import ../rules/squares { all_squares }
 import ../state/scrolling { Ruler }
 
 with test_tabs, Ruler = NoLayout {}
+
+test "clicking a verdict lists its chain of reasons, and draws it on the board" {
+  tab = open_tab("/")
+  lay(tab, 2, "B5")
+  tab.click(square("B5"))
+  expect tab.texts(css(".inspector h2")) == ["Why B5 is true"]
+  expect tab.texts(css(".inspector .says")) == ["“The card above is false.”", "A fixed fact."]
+  expect tab.texts(css(".because")) == ["B4 is false, so it's true.", "It's simply false."]
+  expect tab.texts(css(".square:not(.faded) .name")) == ["B4", "B5"]
+  expect tab.attribute(css(".trail path"), "d") == "M100 344 l0 12"
+
+  tab.click(square("B5"))
+  expect tab.count(css(".inspector, .trail, .faded")) == 0
+}
+
+test "an undecided card says what it's waiting for" {
+  tab = open_tab("/")
+  lay(tab, 1, "A2")
+  tab.click(square("A2"))
+  expect tab.texts(css(".summary")) == ["Nothing grounds it. Its reasons run out at A1."]
+}
+
+test "closing a circle scores nothing, and its reasons say why" {
+  tab = open_puzzle(4)
+  lay(tab, 1, "B3")
+  expect scores(tab) == "0-5"
+  tab.click(square("B3"))
+  expect tab.texts(css(".summary"))
+    == ["Nothing grounds it. Its reasons go round in a circle through B3, C3, C2 and B2."]
+  expect tab.count(css(".trail path")) == 4
+}
 
 test "a long chain is shown whole, down both of its branches to their stones" {
   tab = open_puzzle(7)

@@ -1,6 +1,6 @@
 // The first deal has true stones on D2 and D4, and a false one on B4.
-import test_tabs { BrowserTab, css }
-import ../helpers { NoLayout, flip, lay, open_duel }
+import test_tabs { BrowserTab, css, wait }
+import ../helpers { NoLayout, flip, lay, open_duel, open_with_a_chain, play_a_round }
 import ../rules/opponent { Level }
 import ../state/scrolling { Ruler }
 
@@ -14,6 +14,26 @@ fn open_between_friends() -> BrowserTab {
   tab = open_duel(none)
   for (number, name) in [(1, "D3"), (1, "D1"), (1, "B3"), (2, "C1")] { lay(tab, number, name) }
   tab
+}
+
+test "weak spots are listed worst first, and each leads to its card" {
+  tab = open_with_a_chain()
+  expect tab.texts(css(".threat b")) == ["−2", "−1"]
+  expect tab.texts(css(".threat span"))
+    == ["Flipping A4 would discredit A4 and A5.", "Flipping A5 would discredit A5."]
+  tab.click(css(".threat:first-of-type"))
+  expect tab.texts(css(".outcome")) == ["A4 and A5 would turn false."]
+}
+
+test "the Gossip spends both flips at once, and your cards are then said to be safe" {
+  tab = open_duel(Level.gossip)
+  lay(tab, 1, "D3")
+  wait(1.5s)
+  expect tab.has_text(css(".headline"), "It has flipped D3!")
+  wait(5s)
+  for _ in 0..2 { play_a_round(tab) }
+  expect tab.texts(css(".flips")) == ["0 flips left", "2 flips left"]
+  expect tab.is_visible("The Gossip can't flip again, so your true cards are safe.")
 }
 
 test "between two friends, the weak spots are those of whoever is to play" {
