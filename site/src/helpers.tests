@@ -110,8 +110,8 @@ pub fn review(tab: BrowserTab) {
 // The advice in words.
 pub fn advice(tab: BrowserTab) -> List<Text> { tab.texts(css(".advice")) }
 
-// What's marked: any square to flip, the card, and its square.
-pub fn marked(tab: BrowserTab) -> List<Text> {
+// What's highlighted as the advised turn: any square to flip, the card, and its square.
+pub fn highlighted(tab: BrowserTab) -> List<Text> {
   tab.texts(css(".square:has(.laid):has(.advised) .name"))
     + tab.texts(css(".slot.advised .sentence"))
     + tab.texts(css(".square:has(.vacancy):has(.advised) .name"))

@@ -1,8 +1,8 @@
 import json
 import test_tabs { css, open_tab, wait }
 import ./helpers {
-  NoLayout, advice, flip, friends_game, friends_link, hand_card, lay, lost_game, marked, open_game,
-  open_puzzle, open_save, save_key, scores, square,
+  NoLayout, advice, flip, friends_game, friends_link, hand_card, highlighted, lay, lost_game,
+  open_game, open_puzzle, open_save, save_key, scores, square,
 }
 import ./rules/progress { Progress }
 import ./state/scrolling { Ruler }
@@ -11,23 +11,23 @@ with test_tabs, Ruler = NoLayout {}
 
 const card = "The card on my right is true"
 
-test "a hint names and marks the advised turn, and after its flip just the lay" {
+test "a hint names and highlights the advised turn, and after its flip just the lay" {
   tab = open_game(lost_game.up_to(19))
   save = tab.stored(:local, save_key)
-  expect advice(tab) == [] and marked(tab) == []
+  expect advice(tab) == [] and highlighted(tab) == []
   tab.click("Hint")
   expect advice(tab) == ["The advice is to flip E3 and lay “{card}” on A5, which is worth −3."]
-  expect marked(tab) == ["E3", card, "A5"] and tab.texts(css(".advised b")) == ["flip", "lay"]
+  expect highlighted(tab) == ["E3", card, "A5"] and tab.texts(css(".advised b")) == ["flip", "lay"]
   wait(1m)
   expect scores(tab) == "3-7" and tab.stored(:local, save_key) == save
 
   flip(tab, "E3")
-  expect scores(tab) == "3-6" and advice(tab) == [] and marked(tab) == []
+  expect scores(tab) == "3-6" and advice(tab) == [] and highlighted(tab) == []
   tab.click("Hint")
   expect advice(tab) == ["The advice is to lay “{card}” on A5, which is worth −3."]
-  expect marked(tab) == [card, "A5"]
+  expect highlighted(tab) == [card, "A5"]
   for target in [css(".slot.advised"), square("A5")] { tab.click(target) }
-  expect scores(tab) == "4-6" and advice(tab) == [] and marked(tab) == []
+  expect scores(tab) == "4-6" and advice(tab) == [] and highlighted(tab) == []
 }
 
 test "a hint stays while a card is picked up or asked about" {
@@ -45,16 +45,16 @@ test "a hint goes when the position changes, and doesn't come back with it" {
   (away, back) = each(("Back", "Forward"), ("Puzzles", "Duel"), ("Undo", "Duel"))
   for target in [away, back] {
     tab.click(target)
-    expect advice(tab) == [] and marked(tab) == []
+    expect advice(tab) == [] and highlighted(tab) == []
   }
 }
 
 test "a hint goes when another tab moves" {
   (tab, other) = (open_tab("/"), open_tab("/"))
   tab.click("Hint")
-  expect marked(tab).size == 2
+  expect highlighted(tab).size == 2
   lay(other, 1, "A1")
-  expect advice(tab) == [] and marked(tab) == []
+  expect advice(tab) == [] and highlighted(tab) == []
 }
 
 test "a hint goes when closing a notice, or a link that's held back, shows that the tab is behind" {
@@ -63,7 +63,7 @@ test "a hint goes when closing a notice, or a link that's held back, shows that 
   expect advice(tab).size == 1
   tab.store(:local, save_key, json.encode(Progress { duel: lost_game.up_to(19) }), is_heard: false)
   if each(true, false) { tab.click("Close the notice") } else { tab.visit(friends_link) }
-  expect scores(tab) == "3-7" and advice(tab) == [] and marked(tab) == []
+  expect scores(tab) == "3-7" and advice(tab) == [] and highlighted(tab) == []
 }
 
 test "Hint is off on the opponent's turn and while looking back" {
@@ -88,5 +88,5 @@ test "a puzzle has only its own hint" {
   tab = open_puzzle(1)
   expect tab.count(css(".coach")) == 0
   tab.click(css("summary"))
-  expect tab.is_visible("Pick up a card, and look for a green square.") and marked(tab) == []
+  expect tab.is_visible("Pick up a card, and look for a green square.") and highlighted(tab) == []
 }

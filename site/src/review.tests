@@ -2,7 +2,7 @@
 import json
 import test_tabs { BrowserTab, becomes_true, css, wait }
 import ./helpers {
-  NoLayout, address_of, advice, flip, friends_game, headline, lay, lost_game, marked, marks,
+  NoLayout, address_of, advice, flip, friends_game, headline, highlighted, lay, lost_game, marks,
   move_numbered, moves_named, open_game, open_puzzle, play_a_round, play_from_here, review,
   save_key, scores, square,
 }
@@ -26,7 +26,7 @@ test "a review marks the turns that cost something, and opens the earliest of th
   review(tab)
   expect marks(tab) == blues_marks
   expect headline(tab).starts_with("Move 19 of 24.") and scores(tab) == "3-7"
-  expect marked(tab) == ["E3", "The card on my right is true", "A5"]
+  expect highlighted(tab) == ["E3", "The card on my right is true", "A5"]
   expect lesson(tab) == [
     "Move 20 cost 2",
     "You laid “The card on my right is true” on C2, which was worth −5.",
@@ -35,17 +35,17 @@ test "a review marks the turns that cost something, and opens the earliest of th
 
   tab.click("Move 13 cost 1")
   expect headline(tab).starts_with("Move 12 of 24.")
-  expect marked(tab) == ["The card on my right is false", "A4"]
+  expect highlighted(tab) == ["The card on my right is false", "A4"]
   expect lesson(tab)[1..] == [
     "You laid “The card on my left is true” on E1, which was worth −3.",
     "The advice is to lay “The card on my right is false” on A4, which is worth −2.",
   ]
 
   tab.click("Move 18 cost 1")
-  expect marked(tab)[1..] == ["C5"] and advice(tab)[0].ends_with("on C5, which is worth −5.")
+  expect highlighted(tab)[1..] == ["C5"] and advice(tab)[0].ends_with("on C5, which is worth −5.")
 
   tab.click("Return to the game")
-  expect marked(tab) == [] and lesson(tab)[0] == "8 turns cost something"
+  expect highlighted(tab) == [] and lesson(tab)[0] == "8 turns cost something"
   expect marks(tab) == blues_marks and tab.stored(:local, save_key) == save
 }
 
@@ -54,7 +54,7 @@ test "playing on from a mark clears them all, and a turn that's played as advise
   tab = open_game(lost_game)
   review(tab)
   play_from_here(tab)
-  expect marks(tab) == [] and marked(tab) == [] and not tab.is_visible("Review the game")
+  expect marks(tab) == [] and highlighted(tab) == [] and not tab.is_visible("Review the game")
   flip(tab, "E3")
   for target in ["Hint", css(".slot.advised"), square("A5")] { tab.click(target) }
   wait(20s)

@@ -101,8 +101,8 @@ pub fn Progress.open(edit self, record: Record) {
   }
 }
 
-// Opens a link's duel, unless that would cost the saved one a move. Then it returns false.
-pub fn Progress.open_unless_costly(edit self, linked: Record) -> Bool {
+// Opens a link's duel, unless that would drop a move of the saved one. Then it returns false.
+pub fn Progress.open_if_no_move_is_dropped(edit self, linked: Record) -> Bool {
   require linked.setup is :duel(_, _, _)
 
   spec own = old @duel

@@ -6,7 +6,7 @@ import ./statements { Verdict }
 import ./truth { Cells, judge }
 
 // A square in a chain, with the neighbors that account for its verdict.
-pub data Link { key square: Square, leans_on: List<Square> }
+pub data Inference { key square: Square, leans_on: List<Square> }
 
 // There's a card on `square`, and what it says is about `other`.
 spec fn speaks_of(cells: Cells, square: Square, other: Square) -> Bool {
@@ -113,102 +113,116 @@ fn leans_on(board: Board, square: Square) -> List<Square> {
   neighbors_named(board, square).filter(other => board.verdict(other) == :undecided)
 }
 
-spec fn includes(links: [Link], square: Square) -> Bool {
-  any link in links { link.square == square }
+spec fn includes(inferences: [Inference], square: Square) -> Bool {
+  any inference in inferences { inference.square == square }
 }
 
-spec fn is_leaned_on(links: [Link], square: Square) -> Bool {
-  any link in links { link.leans_on.has(square) }
+spec fn is_leaned_on(inferences: [Inference], square: Square) -> Bool {
+  any inference in inferences { inference.leans_on.has(square) }
 }
 
 // `start` and all that it leans on, each once. One branch is followed to its end before the next.
-pub fn chain(board: Board, start: Square) -> List<Link> {
+pub fn chain(board: Board, start: Square) -> List<Inference> {
   claim result.size > 0 and result[0].square == start
 
-  // It has no gaps: each link gives all of its reasons, and each of those has a link of its own.
-  claim every link in result { link.leans_on == leans_on(board, link.square) }
-  claim every link in result {
-    every reason in link.leans_on { includes(result, reason) }
+  // It has no gaps: each inference gives all of its reasons, and each of those has an inference of
+  // its own.
+  claim every inference in result { inference.leans_on == leans_on(board, inference.square) }
+  claim every inference in result {
+    every reason in inference.leans_on { includes(result, reason) }
   }
 
-  // It has nothing to spare: each later link is a reason for an earlier one, and none is repeated.
+  // It has nothing to spare: each later inference is a reason for an earlier one, and none is
+  // repeated.
   claim every at in 1..result.size { is_leaned_on(result[..at], result[at].square) }
   claim every at in 0..result.size { not includes(result[..at], result[at].square) }
 
   // A verdict never rests on a square that has none, and no decided square is blamed for a doubt.
-  claim every link in result {
-    (board.verdict(link.square) == :undecided) == (board.verdict(start) == :undecided)
+  claim every inference in result {
+    (board.verdict(inference.square) == :undecided) == (board.verdict(start) == :undecided)
   }
 
   claim terminates
   claim never panics
 
-  var links = List<Link>(), pending: List<Square> = [start]
+  var inferences = List<Inference>(), pending: List<Square> = [start]
   while pending.pop() is some(square) {
-    invariant if links.is_empty() { pending == [start] } else { links[0].square == start }
-    invariant every link in links {
-      every reason in link.leans_on { includes(links, reason) or pending.has(reason) }
+    invariant if inferences.is_empty() { pending == [start] } else { inferences[0].square == start }
+    invariant every inference in inferences {
+      every reason in inference.leans_on { includes(inferences, reason) or pending.has(reason) }
     }
 
-    invariant links.is_empty() or every waiting in pending { is_leaned_on(links, waiting) }
+    invariant inferences.is_empty()
+      or every waiting in pending { is_leaned_on(inferences, waiting) }
     invariant every waiting in pending {
       (board.verdict(waiting) == :undecided) == (board.verdict(start) == :undecided)
     }
 
-    invariant every at in 0..links.size { not includes(links[..at], links[at].square) }
-    decreases (square_count - links.size, pending.size)
+    invariant every at in 0..inferences.size {
+      not includes(inferences[..at], inferences[at].square)
+    }
 
-    if links.any(link => link.square == square) { continue }
+    decreases (square_count - inferences.size, pending.size)
+
+    if inferences.any(inference => inference.square == square) { continue }
     supports = leans_on(board, square)
     pending.append(supports.reversed())
-    links.push(Link { square, leans_on: supports })
+    inferences.push(Inference { square, leans_on: supports })
 
-    // No square has two links, so there can't be more links than squares.
-    proof pigeonhole_in_range(links, link => link.square, 0, square_count)
+    // No square has two inferences, so there can't be more inferences than squares.
+    proof pigeonhole_in_range(inferences, inference => inference.square, 0, square_count)
   }
 
-  links
+  inferences
 }
 
 pub fn is_in_a_circle(board: Board, square: Square) -> Bool {
-  chain(board, square).any(link => link.leans_on.has(square))
+  chain(board, square).any(inference => inference.leans_on.has(square))
 }
 
 // A chain leaves out nothing that matters. Any board that has the same cards and stones on the
 // chain's squares gives the same verdict, whatever is on the rest.
 pub proof fn chain_is_the_whole_story(board: Board, start: Square, other: Board) {
   require board.verdict(start) != :undecided
-  require every link in chain(board, start) { other.cells[link.square] == board.cells[link.square] }
+  require every inference in chain(board, start) {
+    other.cells[inference.square] == board.cells[inference.square]
+  }
+
   claim other.verdict(start) == board.verdict(start)
 
   verdict_carries_over(board, chain(board, start), other, chain(board, start)[0])
 }
 
-// This goes by induction on the link's distance from solid ground.
-proof fn verdict_carries_over(board: Board, links: [Link], other: Board, link: Link) {
+// This goes by induction on the inference's distance from solid ground.
+proof fn verdict_carries_over(
+  board: Board,
+  inferences: [Inference],
+  other: Board,
+  inference: Inference,
+) {
   spec away = distances(board)
 
-  require links.has(link)
-  require every member in links {
+  require inferences.has(inference)
+  require every member in inferences {
     board.verdict(member.square) != :undecided
       and are_enough(board, member.leans_on, member.square)
       and other.cells[member.square] == board.cells[member.square]
       and every reason in member.leans_on {
-        includes(links, reason) and away[reason] < away[member.square]
+        includes(inferences, reason) and away[reason] < away[member.square]
       }
   }
 
-  claim other.verdict(link.square) == board.verdict(link.square)
+  claim other.verdict(inference.square) == board.verdict(inference.square)
 
-  decreases away[link.square]
+  decreases away[inference.square]
 
-  prove every earlier in links {
-    if link.leans_on.has(earlier.square) {
+  prove every earlier in inferences {
+    if inference.leans_on.has(earlier.square) {
       other.verdict(earlier.square) == board.verdict(earlier.square)
     }
   } by {
-    verdict_carries_over(board, links, other, earlier)
+    verdict_carries_over(board, inferences, other, earlier)
   }
 
-  prove every reason in link.leans_on { other.verdict(reason) == board.verdict(reason) }
+  prove every reason in inference.leans_on { other.verdict(reason) == board.verdict(reason) }
 }

@@ -15,7 +15,7 @@ pub fn tangled_board() -> Board {
 }
 
 fn chain_on(board: Board, name: Str) -> Text {
-  chain(board, square_named(name)).map(link => square_name(link.square)).join(" ")
+  chain(board, square_named(name)).map(inference => square_name(inference.square)).join(" ")
 }
 
 fn chain_from(name: Str) -> Text { chain_on(tangled_board(), name) }
@@ -92,10 +92,10 @@ test "a chain has no gaps, and reaches a stone just when its card is decided" (
   start: Square,
 ) {
   board = Board(cells)
-  links = chain(board, start)
-  squares = links.map(link => link.square)
+  inferences = chain(board, start)
+  squares = inferences.map(inference => inference.square)
   expect squares[0] == start and Set.of(squares).size == squares.size
-  expect links.all(link => link.leans_on.all(other => squares.has(other)))
+  expect inferences.all(inference => inference.leans_on.all(other => squares.has(other)))
   expect squares.any(square => cells[square] is :stone(_)) == (board.verdict(start) != :undecided)
 }
 

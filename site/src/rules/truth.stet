@@ -8,7 +8,8 @@ pub type Cells = [Cell; square_count]
 
 pub data Ruling {
   verdicts: [Verdict; square_count],
-  // For a square that's decided, the number of verdicts that were reached before its own.
+  // For a square that's decided, the step at which it was. A verdict rests only on those of earlier
+  // steps. `settle` reaches one verdict in each step, and `distances` reaches a whole wave.
   steps: [Size; square_count],
 }
 

@@ -23,7 +23,7 @@ pub live marks = if @stage is :finished(found) and @reviewed == saved.record { f
 // The marked turn that was played from the position on the table.
 pub live lesson = @marks.first_where(mark => mark.start == shown.record.moves.size)
 
-// The turn that's marked on the table.
+// The turn that's highlighted on the table.
 pub live advised: Turn? = if @lesson is some(mark) { mark.advised } else { @hint }
 
 pub fn give_hint() {

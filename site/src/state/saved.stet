@@ -36,7 +36,9 @@ pub fn close_notice() { @slot.change(it => it.lost.clear()) }
 pub fn open(next: Record) { @slot.change(it => it.open(next)) }
 
 // Returns false if the duel is kept, because it has a move that the link doesn't.
-pub fn open_link(linked: Record) -> Bool { @slot.change(it => it.open_unless_costly(linked)) }
+pub fn open_link(linked: Record) -> Bool {
+  @slot.change(it => it.open_if_no_move_is_dropped(linked))
+}
 
 // Goes on from the game as this tab has seen it, or goes back in it.
 pub fn go_to(next: Record) { change_unless_behind(it => it.open(next)) }

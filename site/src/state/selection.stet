@@ -1,7 +1,7 @@
 // What the person has picked up or is pointing at. None of it is saved.
 import ../rules/cascades { changes }
 import ../rules/game { Move }
-import ../rules/reasons { chain }
+import ../rules/reasons
 import ../rules/recheck { Recheck }
 import ../rules/squares { Square }
 import ../rules/statements { Verdict }
@@ -17,7 +17,12 @@ pub var attention = Attention.idle
 pub live held_slot: Size? = if @attention is :holding(slot) { slot } else { none }
 pub live inspected: Square? = if @attention is :inspecting(square) { square } else { none }
 pub live is_peeking = @attention is :peeking
-pub live links = if @inspected is some(square) { chain(shown.game.board, square) } else { [] }
+
+pub live chain = if @inspected is some(square) {
+  reasons.chain(shown.game.board, square)
+} else {
+  []
+}
 
 // The move that the pointer or the keyboard is resting on.
 var considered: Move? = none

@@ -31,7 +31,7 @@ pub view BoardView() {
     on.keydown={move_cursor(event)}
   >
     if selection.inspected is some(inspected) {
-      <Trail links={selection.links} verdict={shown.game.board.verdict(inspected)}/>
+      <Trail chain={selection.chain} verdict={shown.game.board.verdict(inspected)}/>
     }
     for square in all_squares {
       <SquareView square={square} is_cursor={square == @cursor} on.reach={@cursor = square}/>

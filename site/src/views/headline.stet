@@ -47,7 +47,7 @@ pub view Headline() {
         <strong>{result_sentence(shown.setup, game)}</strong>
       } else {
         <strong>{turn_heading(shown.setup, game.player)}</strong>
-        " {advice(game)}"
+        " {prompt(game)}"
       }
     </p>
     if shown.is_looking_back { <PlayFromHere/> }
@@ -65,7 +65,7 @@ fn past_move() -> Text {
   "{player_name(shown.setup, event.player)} {move_sentence(event)}"
 }
 
-fn advice(game: Game) -> Text {
+fn prompt(game: Game) -> Text {
   if not shown.is_persons_turn {
     some(:flip(square)) = saved.record.moves.last() else return "It's searching for a cascade."
     return "It has flipped {square_name(square)}!"
@@ -76,7 +76,7 @@ fn advice(game: Game) -> Text {
     return "Use a flip before you lay a card, or lose it."
   }
 
-  if selection.held_slot is not none { return advice_on_held_card() }
+  if selection.held_slot is not none { return prompt_for_held_card() }
   if can_flip {
     "Pick a card to lay, or click one on the board."
   } else {
@@ -84,7 +84,7 @@ fn advice(game: Game) -> Text {
   }
 }
 
-fn advice_on_held_card() -> Text {
+fn prompt_for_held_card() -> Text {
   can_score = all_squares.any(square => selection.forecast(square) == Verdict.truthful)
   if can_score {
     "Lay it on a square. Green ones score."

@@ -1,11 +1,11 @@
 // The chain of reasons for the square that was clicked.
 import icons { Icon }
-import ../rules/reasons { Link }
+import ../rules/reasons { Inference }
 import ../rules/squares { Square, square_name }
 import ../state/scrolling
 import ../state/selection
 import ../state/shown
-import ../words/reason_words { chain_summary, link_sentence }
+import ../words/reason_words { chain_summary, inference_sentence }
 import ../words/statement_words { sentence }
 
 pub view Inspector(square: Square) {
@@ -28,30 +28,30 @@ pub view Inspector(square: Square) {
         <Icon name={icons.x}/>
       </button>
     </header>
-    <p class="summary">{chain_summary(board, selection.links)}</p>
+    <p class="summary">{chain_summary(board, selection.chain)}</p>
     <ol>
-      for link in selection.links { <Reason link={link}/> }
+      for inference in selection.chain { <Reason inference={inference}/> }
     </ol>
   </section>
 }
 
-view Reason(link: Link) {
+view Reason(inference: Inference) {
   board = shown.game.board
 
   <li
-    data-verdict={board.verdict(link.square).word}
-    class.ground={board.cells[link.square] is :stone(_)}
+    data-verdict={board.verdict(inference.square).word}
+    class.ground={board.cells[inference.square] is :stone(_)}
   >
-    <b>{square_name(link.square)}</b>
+    <b>{square_name(inference.square)}</b>
     <div>
       <p class="says">
-        match board.cells[link.square] {
+        match board.cells[inference.square] {
           :empty => "An empty square."
           :stone(_) => "A fixed fact."
           :card(laid) => "“{sentence(laid.showing())}.”"
         }
       </p>
-      <p class="because">{link_sentence(board, link)}</p>
+      <p class="because">{inference_sentence(board, inference)}</p>
     </div>
   </li>
 }

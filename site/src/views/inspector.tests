@@ -105,9 +105,10 @@ test "each card and stone on a crowded board shows all of its own chain" {
   for start in all_squares {
     if board.is_empty_at(start) { continue }
     tab.click(square(square_name(start)))
-    links = chain(board, start)
-    expect tab.texts(css(".inspector li > b")) == links.map(link => square_name(link.square))
-    expect tab.count(css(".square:not(.faded)")) == links.size
-    expect tab.count(css(".trail path")) == links.sum(link => link.leans_on.size)
+    inferences = chain(board, start)
+    expect tab.texts(css(".inspector li > b"))
+      == inferences.map(inference => square_name(inference.square))
+    expect tab.count(css(".square:not(.faded)")) == inferences.size
+    expect tab.count(css(".trail path")) == inferences.sum(inference => inference.leans_on.size)
   }
 }

@@ -1,4 +1,4 @@
-// Asks before a link costs the saved duel a move.
+// Asks before a link drops a move of the saved duel.
 import widgets/dialog
 import ../state/saved
 import ../state/sharing

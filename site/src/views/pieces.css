@@ -92,7 +92,7 @@ svg { position: absolute; inset: 0; width: 100%; height: 100%; overflow: visible
 .head { fill: #cdb8ff; stroke: var(--night); stroke-width: 1.6; stroke-linejoin: round }
 .vouch .head { fill: var(--true) }
 .accuse .head { fill: var(--false) }
-.mark { fill: none; stroke: var(--night); stroke-width: 1.7; stroke-linecap: round; stroke-linejoin: round }
+.symbol { fill: none; stroke: var(--night); stroke-width: 1.7; stroke-linecap: round; stroke-linejoin: round }
 
 .stone { --rock: #3f7562; color: #d5ffe9; text-shadow: 0 -1px 0 #0009 }
 .stone[data-verdict="false"] { --rock: #83454e; color: #ffdedb }

@@ -6,14 +6,14 @@ import ../state/shown
 import ../words/statement_words { gist, sentence }
 
 // The symbol on a card's arrows.
-table Mark | path: Str {
-  vouch    | "M-3.4 0.2 -1 2.6 3.4 -2.4"
-  accuse   | "M-2.6 -2.4 2.6 2.8 M2.6 -2.4 -2.6 2.8"
-  equate   | "M-3.2 -1.2 H3.2 M-3.2 2 H3.2"
-  contrast | "M-3.4 -1 H3.4 M-3.4 2 H3.4 M1.6 -3.4 -1.6 4"
+table Symbol | path: Str {
+  vouch      | "M-3.4 0.2 -1 2.6 3.4 -2.4"
+  accuse     | "M-2.6 -2.4 2.6 2.8 M2.6 -2.4 -2.6 2.8"
+  equate     | "M-3.2 -1.2 H3.2 M-3.2 2 H3.2"
+  contrast   | "M-3.4 -1 H3.4 M-3.4 2 H3.4 M1.6 -3.4 -1.6 4"
 }
 
-table mark_of(statement: Statement) -> Mark {
+table symbol_of(statement: Statement) -> Symbol {
   :one(_, :vouches) or :both(_, :vouches) or :either(_, :vouches) => :vouch
   :agree(_)    => :equate
   :disagree(_) => :contrast
@@ -34,19 +34,19 @@ pub view Face(
     <span class="gist">{gist(statement)}</span>
     if verdict is some(shown) { <span class="stamp" key={shown.name}>{shown.word}</span> }
     <svg class="arrows" viewBox="-50 -50 100 100" aria-hidden="true">
-      <Arrow side={first} mark={mark_of(statement)}/>
-      if second != first { <Arrow side={second} mark={mark_of(statement)}/> }
+      <Arrow side={first} symbol={symbol_of(statement)}/>
+      if second != first { <Arrow side={second} symbol={symbol_of(statement)}/> }
     </svg>
   </span>
 }
 
 // An arrow sits off center, so that two cards can point at each other.
-view Arrow(side: Side, mark: Mark) {
+view Arrow(side: Side, symbol: Symbol) {
   degrees = Int(side) * 90
 
-  <g class="arrow {mark.name}" transform="rotate({degrees}) translate(-15 -51)">
+  <g class="arrow {symbol.name}" transform="rotate({degrees}) translate(-15 -51)">
     <path class="head" d="M-9 6 V-2 L0 -10 9 -2 V6 Z"/>
-    <path class="mark" d={mark.path} transform="rotate({-degrees})"/>
+    <path class="symbol" d={symbol.path} transform="rotate({-degrees})"/>
   </g>
 }
 

@@ -19,7 +19,8 @@ pub view SquareView(square: Square, is_cursor: Bool, on.reach) {
   <button
     class="plain square"
     class.faded={
-      selection.inspected is not none and selection.links.all(link => link.square != square)
+      selection.inspected is not none
+        and selection.chain.all(inference => inference.square != square)
     }
     id="square-{square}"
     tabindex={if is_cursor { 0 } else { -1 }}

@@ -1,14 +1,20 @@
 // A chain of reasons, drawn on the board as a road that runs under its cards.
-import ../rules/reasons { Link }
+import ../rules/reasons { Inference }
 import ../rules/squares { Square, column, row }
 import ../rules/statements { Verdict }
 
-pub view Trail(links: [Link], verdict: Verdict) {
+pub view Trail(chain: [Inference], verdict: Verdict) {
   <svg class="trail" viewBox="-50 -50 500 500" data-verdict={verdict.word} aria-hidden="true">
-    for link in links {
-      <rect x={x_of(link.square) - 45} y={y_of(link.square) - 45} width="90" height="90" rx="11"/>
-      for reason in link.leans_on {
-        <path d={bridge(reason, link.square)}/>
+    for inference in chain {
+      <rect
+        x={x_of(inference.square) - 45}
+        y={y_of(inference.square) - 45}
+        width="90"
+        height="90"
+        rx="11"
+      />
+      for reason in inference.leans_on {
+        <path d={bridge(reason, inference.square)}/>
       }
     }
   </svg>

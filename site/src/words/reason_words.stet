@@ -1,12 +1,12 @@
 // A chain of reasons, in English.
 import ../rules/board { Board }
-import ../rules/reasons { Link, is_in_a_circle, neighbors_named, points_off_the_board }
+import ../rules/reasons { Inference, is_in_a_circle, neighbors_named, points_off_the_board }
 import ../rules/squares { Square, square_name }
 import ./lists { listed }
 
 // Where a whole chain leads.
-pub fn chain_summary(board: Board, chain: [Link]) -> Text {
-  squares = chain.map(link => link.square)
+pub fn chain_summary(board: Board, chain: [Inference]) -> Text {
+  squares = chain.map(inference => inference.square)
   if board.cells[squares[0]] is :stone(_) { return "This is solid ground. Nothing can change it." }
   stones = squares.filter(square => board.cells[square] is :stone(_))
   if not stones.is_empty() { return "Its reasons reach solid ground at {names(stones)}." }
@@ -22,30 +22,30 @@ pub fn chain_summary(board: Board, chain: [Link]) -> Text {
 }
 
 // How one square follows from its neighbors.
-pub fn link_sentence(board: Board, link: Link) -> Text {
-  verdict = board.verdict(link.square)
-  match board.cells[link.square] {
+pub fn inference_sentence(board: Board, inference: Inference) -> Text {
+  verdict = board.verdict(inference.square)
+  match board.cells[inference.square] {
     :empty => "It's neither true nor false."
     :stone(_) => "It's simply {verdict.word}."
-    :card(_) => "{listed(findings(board, link))}, so it's {verdict.word}."
+    :card(_) => "{listed(premises(board, inference))}, so it's {verdict.word}."
   }
 }
 
 // For an undecided card, everything that it names is given, to show that none of it was enough.
-fn findings(board: Board, link: Link) -> List<Text> {
-  if board.verdict(link.square) != :undecided {
-    return link.leans_on.map(other => finding(board, other))
+fn premises(board: Board, inference: Inference) -> List<Text> {
+  if board.verdict(inference.square) != :undecided {
+    return inference.leans_on.map(other => premise(board, other))
   }
 
-  var found = neighbors_named(board, link.square).map(other => finding(board, other))
-  if points_off_the_board(board, link.square) {
-    found.push("{square_name(link.square)} points off the board")
+  var named = neighbors_named(board, inference.square).map(other => premise(board, other))
+  if points_off_the_board(board, inference.square) {
+    named.push("{square_name(inference.square)} points off the board")
   }
 
-  found
+  named
 }
 
-fn finding(board: Board, square: Square) -> Text {
+fn premise(board: Board, square: Square) -> Text {
   state = if board.is_empty_at(square) { "empty" } else { board.verdict(square).word }
   "{square_name(square)} is {state}"
 }

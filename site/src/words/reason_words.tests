@@ -4,8 +4,9 @@ import ../rules/truth { Cells }
 
 fn explain(name: Str) -> List<Text> {
   board = tangled_board()
-  links = chain(board, square_named(name))
-  [chain_summary(board, links)] + links.map(link => link_sentence(board, link))
+  inferences = chain(board, square_named(name))
+  [chain_summary(board, inferences)]
+    + inferences.map(inference => inference_sentence(board, inference))
 }
 
 expect explain("E1") == ["This is solid ground. Nothing can change it.", "It's simply false."]
