@@ -40,34 +40,38 @@ data PuzzlePart { puzzle: Record? }
 data SolvedPart { solved: List<Int>? }
 data LostPart is Json { lost: List<Part> }
 
+// A part that's missing was never saved, but one that's null is damaged. Without this option both
+// would read as none, and the notice wouldn't name the null one.
 DuelPart is Json { null_is_none = false }
 PuzzlePart is Json { null_is_none = false }
 SolvedPart is Json { null_is_none = false }
 
 // A game may stop replaying once the page has changed. It then starts afresh, and the rest is kept.
 pub fn read_save(text: Str) -> Progress? {
-  kept = json.try_decode<Progress>(text) else readable_parts(text)
-  Progress { ..kept, lost: Part.all.filter(part => kept.lost.has(part) or is_damaged(text, part)) }
-}
+  // Each is none if its part is damaged, as they all are in a text that isn't a JSON object.
+  duel_part = json.try_decode<DuelPart>(text)
+  puzzle_part = json.try_decode<PuzzlePart>(text)
+  solved_part = json.try_decode<SolvedPart>(text)
 
-fn readable_parts(text: Str) -> Progress {
+  // `stet check` requires a saved type to be read whole. The parts stand in when that fails.
   fresh = Progress {}
-  Progress {
+  kept = json.try_decode<Progress>(text) else Progress {
     mode: json.try_decode<ModePart>(text)?.mode else fresh.mode,
-    duel: json.try_decode<DuelPart>(text)?.duel else fresh.duel,
-    puzzle: json.try_decode<PuzzlePart>(text)?.puzzle else fresh.puzzle,
-    solved: json.try_decode<SolvedPart>(text)?.solved else fresh.solved,
+    duel: duel_part?.duel else fresh.duel,
+    puzzle: puzzle_part?.puzzle else fresh.puzzle,
+    solved: solved_part?.solved else fresh.solved,
     lost: json.try_decode<LostPart>(text)?.lost else fresh.lost,
   }
-}
 
-// Every part of a text that isn't a JSON object is damaged.
-fn is_damaged(text: Str, part: Part) -> Bool {
-  match part {
-    :duel => json.try_decode<DuelPart>(text) is none
-    :puzzle => json.try_decode<PuzzlePart>(text) is none
-    :solved => json.try_decode<SolvedPart>(text) is none
-  }
+  lost = Part.all.filter(
+    part => kept.lost.has(part) or match part {
+      :duel => duel_part is none
+      :puzzle => puzzle_part is none
+      :solved => solved_part is none
+    }
+  )
+
+  Progress { ..kept, lost }
 }
 
 pub fn Progress.current(self) -> Record {
