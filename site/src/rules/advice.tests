@@ -42,7 +42,7 @@ fn after_all(game: Game, moves: [Move]) -> Game {
   now
 }
 
-// A slow model, from the words of rule 14.
+// A slow model, from the words of rule 13.
 pub fn worth_by_model(game: Game, turn: [Move]) -> Int {
   next = after_all(game, turn)
   ends = if next.empty_count() == 0 {
